@@ -10,6 +10,11 @@ pub data Weave { tiles: Set<Tile>, joints: Map<Junction, Joint> = Map() }
 
 pub fn Weave.joint(self, junction: Junction) -> Joint { @joints.get(junction) else :crossing }
 
+pub fn Weave.with_joint(take self, junction: Junction, joint: Joint) -> Weave {
+  @joints[junction] = joint
+  self
+}
+
 fn Weave.is_inner_side(self, tile: Tile, side: Side) -> Bool {
   @tiles.has(tile) and tile.neighbor(side) is some(neighbor) and @tiles.has(neighbor)
 }
