@@ -51,6 +51,13 @@ pub fn Knot.new(take weave: Weave) -> Knot {
 
 pub fn Knot.count(self) -> Int { @ribbons.size }
 
+// The position in `ribbons` of the one that runs along this segment.
+pub fn Knot.ribbon_at(self, segment: Segment) -> Int {
+  claim 0 <= result < @ribbons.size and @ribbons[result].has(segment)
+
+  @ribbons.find_where(ribbon => ribbon.has(segment)) else panic("the segment isn't in this weave")
+}
+
 fn segments(weave: Weave) -> Set<Segment> {
   claim every segment: Segment { result.has(segment) == weave.tiles.has(segment.tile) }
 
