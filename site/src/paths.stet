@@ -12,7 +12,7 @@ pub fn Course.new(weave: Weave, ribbon: Ribbon) -> Course {
     if weave.crosses_after(step) and step.is_over() { overpasses.push(index + 1) }
   }
 
-  // An overpass at the very end is also at the start, and half of it is drawn at each.
+  // An overpass at the very end is also at the start, where the trail begins on top.
   if overpasses.last() == ribbon.steps.size { overpasses.insert(0, 0) }
   Course { curves: ribbon.steps.map(step => curve(weave, step)), overpasses }
 }
@@ -26,14 +26,21 @@ pub fn Course.trail(self, up_to: F64) -> Text {
 
 // The parts of that trail that are within `reach` of an overpass, to draw again on top.
 pub fn Course.bridges(self, up_to: F64, reach: F64) -> Text {
-  @overpasses.map(at => @stretch(max(F64(at) - reach, 0.0), min(F64(at) + reach, up_to))).join("")
+  // A closed trail's last bridge runs on past the start, since two halves would show a seam.
+  limit = if up_to >= @length() { up_to + reach } else { up_to }
+  @overpasses.map(at => @stretch(max(F64(at) - reach, 0.0), min(F64(at) + reach, limit))).join("")
+}
+
+pub fn Course.is_near_overpass(self, distance: F64, reach: F64) -> Bool {
+  @overpasses.any(at => (F64(at) - distance).abs() < reach)
 }
 
 fn Course.stretch(self, from: F64, to: F64) -> Text {
   if to <= from { return "" }
   var path = "M{@spot_at(from).text()}"
-  for index in @index_at(from)..to.ceil().to_int_clamped(0, @curves.size) {
-    path.add(part(@curves[index], max(from - F64(index), 0.0), min(to - F64(index), 1.0)))
+  for index in @index_at(from)..to.ceil().to_int_clamped(0, @curves.size + 1) {
+    whole = @curves[index % @curves.size]
+    path.add(part(whole, max(from - F64(index), 0.0), min(to - F64(index), 1.0)))
   }
 
   path

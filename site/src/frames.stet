@@ -1,0 +1,15 @@
+// A hidden tab gets no frames, so a longer gap than this is taken as a pause.
+const longest_frame_ms = 250.0
+
+// Calls `show` on each frame with the time so far, until `total_ms` have passed.
+pub fn animate(total_ms: F64, show: fn(F64)) {
+  var elapsed_ms = 0.0, last_frame = await Window.next_frame()
+  while elapsed_ms < total_ms {
+    now = await Window.next_frame()
+    elapsed_ms = min(elapsed_ms + min(now - last_frame, longest_frame_ms), total_ms)
+    last_frame = now
+    show(elapsed_ms)
+  }
+}
+
+pub fn prefers_stillness() -> Bool { Window.matches_media("(prefers-reduced-motion: reduce)") }

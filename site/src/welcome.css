@@ -1,0 +1,20 @@
+.welcome { display: grid; grid-template-rows: minmax(18rem, 1fr) auto; gap: 1.25rem }
+
+/* The title is sized by the easel, as the border is, so that it always fits in the window. */
+hgroup {
+  --tile: min(100cqw / 16.65, 100cqh / 8.65);
+  position: absolute;
+  inset: 50% auto auto 50%;
+  translate: -50% -50%;
+  width: calc(var(--tile) * 11);
+  text-align: center;
+}
+
+h1 { font-size: calc(var(--tile) * 1.05); font-weight: 500; line-height: 1.1 }
+hgroup p { margin-top: 0.5em; font-size: max(0.8rem, var(--tile) * 0.32); font-style: italic }
+
+@media (orientation: portrait) and (max-width: 40rem) {
+  .welcome { grid-template-rows: minmax(31rem, 1fr) auto }
+  hgroup { --tile: min(100cqw / 8.65, 100cqh / 16.65); width: calc(var(--tile) * 3.1) }
+  h1 { font-size: calc(var(--tile) * 0.76) }
+}
