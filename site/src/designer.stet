@@ -7,6 +7,7 @@ import ./weave { Joint, Weave }
 
 const broken_percent = 27
 const nudges_before_starting_over = 12
+const least_mixed_percent = 45
 const fewest_crossings = 4
 const most_bends_in_a_row = 5
 
@@ -43,7 +44,7 @@ fn attempt(shape: Shape, count: Int, edit rng: Rng) -> Knot? {
     knot = Knot(lay_out(shape, symmetry, motifs))
     faults =
       (knot.count() - count).abs() + knot.ribbons.count(ribbon => is_slack(knot.weave, ribbon))
-    if faults == 0 and holds_together(knot) { return knot }
+    if faults == 0 and is_mingled(knot) { return knot }
     if faults <= least_faults { (best, least_faults) = (motifs, faults) }
   }
 
@@ -90,21 +91,37 @@ pub fn is_slack(weave: Weave, ribbon: Ribbon) -> Bool {
   ribbon.steps.count(step => weave.crosses_after(step)) < fewest_crossings
 }
 
-// Whether every ribbon can be reached from the first, by way of crossings.
-fn holds_together(knot: Knot) -> Bool {
+// Ribbons that each kept to their own patch could be counted without following any of them.
+fn is_mingled(knot: Knot) -> Bool {
+  pairs = meetings(knot)
+  mixed = pairs.count(((ribbon, other)) => ribbon != other)
+  knot.count() == 1
+    or (mixed * 100 >= pairs.size * least_mixed_percent and are_linked(pairs, knot.count()))
+}
+
+// The two ribbons at each crossing, listed once each way round.
+fn meetings(knot: Knot) -> List<(Int, Int)> {
   var owners = Map<Segment, Int>()
   for index, ribbon in knot.ribbons {
     for step in ribbon.steps { owners[step.segment] = index }
   }
 
-  var reached = Set.of([0]), waiting: List<Int> = [0]
-  while waiting.pop() is some(index) {
-    for step in knot.ribbons[index].steps {
-      if not knot.weave.crosses_after(step) { continue }
-      crossed = step.segment.tile.step_from(step.exit(), step.is_clockwise)
-      if reached.add(owners[crossed.segment]) { waiting.push(owners[crossed.segment]) }
+  steps =
+    knot.ribbons.flat_map(ribbon => ribbon.steps.filter(step => knot.weave.crosses_after(step)))
+  steps.map(step => {
+    crossed = step.segment.tile.step_from(step.exit(), step.is_clockwise)
+    (owners[step.segment], owners[crossed.segment])
+  })
+}
+
+// Whether every ribbon can be reached from the first, by way of crossings.
+fn are_linked(pairs: [(Int, Int)], count: Int) -> Bool {
+  var reached = Set.of([0])
+  for _ in 1..count {
+    for (ribbon, other) in pairs {
+      if reached.has(ribbon) { reached.add(other) }
     }
   }
 
-  reached.size == knot.count()
+  reached.size == count
 }

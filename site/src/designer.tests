@@ -14,13 +14,16 @@ test "a break is repeated in each quarter" {
   expect images(:tablet, :half_turn, south_of(1, 0)) == [south_of(1, 0), south_of(3, 1)]
 }
 
-test "two plaits side by side don't hold together" {
-  expect holds_together(Knot(plait(4, 2)))
+test "two plaits side by side aren't mingled" {
+  expect is_mingled(Knot(plait(4, 2)))
   parted = plait(4, 2).with_joint(east_of(1, 0), :wall).with_joint(east_of(1, 1), :wall)
-  expect not holds_together(Knot(parted))
+  expect not is_mingled(Knot(parted))
 }
 
 test "a bare ring is slack, and a plaited ribbon isn't" {
   expect is_slack(plait(1, 1), Knot(plait(1, 1)).ribbons[0])
   expect not is_slack(plait(3, 2), Knot(plait(3, 2)).ribbons[0])
 }
+
+expect are_linked([(2, 1), (0, 2)], 3)
+expect not are_linked([(0, 1), (1, 0), (2, 3), (3, 2)], 4)

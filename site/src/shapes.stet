@@ -4,11 +4,11 @@ import ./grid { Line, Tile }
 
 pub table Shape | title: Str     | columns: Line | rows: Line {
   tablet        | "Tablet"       | 5             | 3
-  band          | "Band"         | 10            | 3
+  band          | "Band"         | 9             | 2
   cross         | "Cross"        | 9             | 6
   panel         | "Panel"        | 8             | 5
   border        | "Border"       | 10            | 7
-  carpet        | "Carpet page"  | 12            | 7
+  carpet        | "Carpet page"  | 11            | 7
   frontispiece  | "Frontispiece" | 16            | 8
 }
 
@@ -20,7 +20,7 @@ fn Shape.covers(self, tile: Tile) -> Bool {
     :tablet | :band | :panel => true
     :cross => across >= 3 or down >= 2 or (across >= 2 and down >= 1)
     :border | :frontispiece => across < 2 or down < 2
-    :carpet => across < 4 or down < 3
+    :carpet => across > 0 or down > 0
   }
 }
 

@@ -6,7 +6,7 @@ import ./frames
 import ./paths { Course }
 import ./picture { Picture }
 
-const border_seed = 3
+const border_seed = 12
 
 fn weave_border() -> List<Strand> {
   var rng = random.new(border_seed)
