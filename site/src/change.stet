@@ -12,33 +12,37 @@ pub table Effect | extra_ribbons: Int {
 
 pub data Change { junction: Junction, after: Knot }
 
+// Just one junction differs, and there's one ribbon more after a split and one fewer after a join.
+spec fn has_effect(before: Knot, change: Change, effect: Effect) -> Bool {
+  after = change.after
+  after.count() == (if effect == :split { before.count() + 1 } else { before.count() - 1 })
+    and identical(after.weave.tiles, before.weave.tiles)
+    and every junction: Junction {
+      (after.weave.joint(junction) != before.weave.joint(junction)) == (junction == change.junction)
+    }
+}
+
 // Some changes only reroute a ribbon, and leave the count as it was. Those are never chosen.
 pub fn find(knot: Knot, effect: Effect, edit rng: Rng) -> Change? {
-  claim if result is some(change) {
-    change.after.count() == (if effect == :split { knot.count() + 1 } else { knot.count() - 1 })
-  }
-
-  claim if result is some(change) { identical(change.after.weave.tiles, knot.weave.tiles) }
-  claim if result is some(change) {
-    every junction: Junction {
-      (change.after.weave.joint(junction) != knot.weave.joint(junction))
-        == (junction == change.junction)
-    }
-  }
+  claim if result is some(change) { has_effect(knot, change, effect) }
 
   var options =
     knot.weave.junctions().flat_map(junction => Joint.all.map(joint => (junction, joint)))
   rng.shuffle(edit options)
+  var found: Change? = none
   for (junction, joint) in options {
+    invariant if found is some(change) { has_effect(knot, change, effect) }
+
     if joint == knot.weave.joint(junction) { continue }
     after = Knot(knot.weave.with_joint(junction, joint))
-    if after.count() == knot.count() + effect.extra_ribbons and is_tidy(after) {
-      return Change { junction, after }
-    }
+    if after.count() != knot.count() + effect.extra_ribbons { continue }
+    found = Change { junction, after }
+    if is_tidy(after) { break }
   }
 
-  none
+  found
 }
 
-// A split that left a bare ring lying beside the junction would be too easy to see.
+// A split that left a bare ring lying beside the junction would be too easy to see. That's only a
+// preference, since a small and crowded knot may have no other kind.
 fn is_tidy(knot: Knot) -> Bool { not knot.ribbons.any(ribbon => is_slack(knot.weave, ribbon)) }
