@@ -36,6 +36,8 @@ pub fn Puzzle.choices(self) -> List<Answer> {
 
 // Each round is a knot and then its follow-up. Counting and pins take turns.
 pub fn deal(seed: Int) -> List<Puzzle> {
+  claim result.size == 2 * round_shapes.size
+
   var rng = random.new(seed), puzzles = List<Puzzle>()
   for index, shape in round_shapes { puzzles += deal_round(shape, index % 2 == 1, edit rng) }
 

@@ -1,0 +1,76 @@
+// A game in progress: which question is up, what's been guessed, and what may happen next.
+import json { Json }
+import ./puzzle { Answer, Puzzle, deal }
+
+pub type Seed = Int where 0 <= it <= 99_999_999
+
+pub table Pace | title: Str | hint: Str {
+  glance       | "Glance"   | "4 to 10 s"
+  gaze         | "Gaze"     | "8 to 20 s"
+  study        | "Study"    | "no clock"
+}
+
+pub Pace is Json
+
+pub type Phase = ready | looking | covered | dyeing | judged | over
+pub type Move = look | cover | guess(Answer) | judge | next
+
+// `index` is the question that's up, and stays on the last one when the game is over.
+pub type Game {
+  pub readonly seed: Seed,
+  pub readonly pace: Pace,
+  pub readonly puzzles: List<Puzzle>,
+  pub readonly index: Int = 0,
+  pub readonly phase: Phase = :ready,
+  pub readonly guesses: List<Answer> = [],
+}
+  claim 0 <= @index < @puzzles.size
+  // Each question gets one guess, and neither dye nor verdict comes before it.
+  claim @guesses.size == (if @phase is :dyeing | :judged | :over { @index + 1 } else { @index })
+  claim if @phase == :over { @guesses.size == @puzzles.size }
+
+pub fn Game.new(seed: Seed, pace: Pace) -> Game { Game { seed, pace, puzzles: deal(seed) } }
+
+// A move that doesn't suit the phase does nothing.
+pub fn Game.play(edit self, move: Move) {
+  claim identical(@puzzles, old @puzzles)
+  claim every i, guess in old @guesses { @guesses.get(i) == guess }
+
+  // There's no second look at a knot.
+  claim if @phase == :looking { old @phase is :ready | :looking }
+  claim if @phase == :ready { old @phase == :ready or @index == old @index + 1 }
+
+  match (@phase, move) {
+    (:ready, :look) => @phase = :looking
+    (:looking, :cover) => @phase = :covered
+    (:looking | :covered, :guess(answer)) if @puzzles[@index].choices().has(answer) => {
+      @guesses.push(answer)
+      @phase = :dyeing
+    }
+    (:dyeing, :judge) => @phase = :judged
+    (:judged, :next) if @index + 1 == @puzzles.size => @phase = :over
+    (:judged, :next) => {
+      @index += 1
+      @phase = :ready
+    }
+    else => {}
+  }
+}
+
+// Whether each guess was right. One that's still being dyed is left out, so as not to spoil it.
+pub fn Game.marks(self) -> List<Bool> {
+  judged = if @phase == :dyeing { @index } else { @guesses.size }
+  List.filled_by(judged, index => @guesses[index] == @puzzles[index].truth())
+}
+
+pub fn Game.score(self) -> Int { @marks().count(is_right => is_right) }
+
+// How long the knot is shown for, which is longer for a larger one.
+pub fn Game.look_seconds(self) -> Int? {
+  seconds = 3 + @puzzles[@index].knot.weave.tiles.size / 10
+  match @pace {
+    :glance => seconds
+    :gaze => 2 * seconds
+    :study => none
+  }
+}
