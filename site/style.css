@@ -4,6 +4,7 @@
 
 :root {
   --background: light-dark(#f5ecd9, #14110f);
+  --muted: light-dark(#eee4cd, #2a241f);
   --paper: light-dark(#fdf8ec, #231e1a);
   --ink: #1c1a2b;
   --linen: #efe4cc;
@@ -13,7 +14,7 @@
   --font-size: 1.0625rem;
 }
 
-.page { display: flex; flex-direction: column; min-height: 100dvh }
+.page { font-variant-numeric: lining-nums; display: flex; flex-direction: column; min-height: 100dvh }
 
 main {
   flex: 1;
@@ -23,6 +24,12 @@ main {
   margin-inline: auto;
   padding: 0.5rem 1rem 1.25rem;
 }
+
+.actions { display: flex; flex-wrap: wrap; justify-content: center; gap: 0.5rem }
+.actions button { min-height: 2.75rem; padding-inline: 1rem; font-size: 1.05rem }
+.actions button:not(.primary) { border: 1px solid var(--gold); background: var(--paper) }
+
+@keyframes appear { from { opacity: 0 } }
 
 /* An easel fits a picture into whatever room is left, and stands it on end on a phone. */
 .easel { position: relative; container-type: size }

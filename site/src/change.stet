@@ -45,4 +45,4 @@ pub fn find(knot: Knot, effect: Effect, edit rng: Rng) -> Change? {
 
 // A split that left a bare ring lying beside the junction would be too easy to see. That's only a
 // preference, since a small and crowded knot may have no other kind.
-fn is_tidy(knot: Knot) -> Bool { not knot.ribbons.any(ribbon => is_slack(knot.weave, ribbon)) }
+pub fn is_tidy(knot: Knot) -> Bool { not knot.ribbons.any(ribbon => is_slack(knot.weave, ribbon)) }

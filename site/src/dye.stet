@@ -1,4 +1,5 @@
 // The dyes, and how fast they run. Ribbons are dyed one after another, so that they can be counted.
+import ./knot { Knot, Ribbon }
 import ./paths { Course }
 
 const ms_per_ribbon = 700.0
@@ -16,6 +17,7 @@ const vats: List<Vat> = [
   Vat { name: "Saffron", lightness: 0.83, chroma: 0.17, hue: 83 },
   Vat { name: "Verdigris", lightness: 0.72, chroma: 0.14, hue: 168 },
   Vat { name: "Orchil", lightness: 0.67, chroma: 0.18, hue: 322 },
+  Vat { name: "Weld", lightness: 0.84, chroma: 0.19, hue: 125 },
 ]
 
 pub fn vat(dye: Dye) -> Vat {
@@ -45,4 +47,38 @@ pub fn progress(strands: [Strand], elapsed_ms: F64) -> List<F64> {
   }
 
   distances
+}
+
+pub fn finished(strands: [Strand]) -> List<F64> { strands.map(strand => strand.course.length()) }
+
+// The dyes for a knot that's been changed. Each ribbon keeps the dye of the longest one that it
+// came from, unless a longer ribbon has taken that.
+pub fn inherit(before: Knot, dyes: [Dye], after: Knot) -> List<Dye> {
+  var chosen = Map<Int, Dye>()
+  for index in longest_first(after) {
+    (wanted, taken) = (dyes[parent(before, after.ribbons[index])], chosen.values())
+    chosen[index] = if taken.has(wanted) { first_unused(taken + dyes) } else { wanted }
+  }
+
+  List.filled_by(after.count(), index => chosen[index])
+}
+
+fn parent(before: Knot, child: Ribbon) -> Int {
+  segments = Set.of(child.steps.map(step => step.segment))
+  for index in longest_first(before) {
+    if before.ribbons[index].steps.any(step => segments.has(step.segment)) { return index }
+  }
+
+  panic("a change keeps every segment")
+}
+
+fn longest_first(knot: Knot) -> List<Int> {
+  List.filled_by(knot.count(), index => index).sorted_by(index => -knot.ribbons[index].steps.size)
+}
+
+fn first_unused(dyes: [Dye]) -> Dye {
+  var dye = 0
+  while dyes.has(dye) { dye += 1 }
+
+  dye
 }

@@ -45,7 +45,7 @@ view Ground(shape: Shape) {
   </g>
 }
 
-view Ribbons(strands: [Strand], dyed: [F64]) {
+pub view Ribbons(strands: [Strand], dyed: [F64]) {
   <g class="ribbons">
     for index, strand in strands key index {
       <Trail course={strand.course} dye={strand.dye} dyed={dyed[index]}/>
@@ -87,15 +87,19 @@ view Bridges(course: Course, dye: Dye?, dyed: F64) {
   live hem = course.bridges(course.length(), Coat.linen_hem.reach)
   live face = course.bridges(course.length(), Coat.linen_face.reach)
 
-  <path class="hem" d={@hem}/>
-  <path class="face" d={@face}/>
-  if dye is some(used) and dyed > 0.0 {
-    <Colored dye={used}>
-      <path class="hem" d={course.bridges(dyed, Coat.dye_hem.reach)}/>
-      <path class="face" d={course.bridges(dyed, Coat.dye_face.reach)}/>
-      if course.is_near_overpass(dyed, Coat.drop.reach) { <Drop course={course} distance={dyed}/> }
-    </Colored>
-  }
+  <g class="bridges">
+    <path class="hem" d={@hem}/>
+    <path class="face" d={@face}/>
+    if dye is some(used) and dyed > 0.0 {
+      <Colored dye={used}>
+        <path class="hem" d={course.bridges(dyed, Coat.dye_hem.reach)}/>
+        <path class="face" d={course.bridges(dyed, Coat.dye_face.reach)}/>
+        if course.is_near_overpass(dyed, Coat.drop.reach) {
+          <Drop course={course} distance={dyed}/>
+        }
+      </Colored>
+    }
+  </g>
 }
 
 // The wet front of the dye.

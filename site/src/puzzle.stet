@@ -11,6 +11,9 @@ import ./shapes { Shape }
 pub const most_ribbons = 5
 pub const round_shapes: List<Shape> = [:tablet, :band, :cross, :panel, :border, :carpet]
 
+// How many knots are passed over for want of a tidy follow-up, before any follow-up will do.
+const most_untidy_knots = 5
+
 pub type Question = count | pins(Pins) | change(junction: Junction, before: Knot)
 pub type Answer = ribbons(Int) | same | different | split | join
 pub Answer is Json
@@ -57,6 +60,7 @@ fn deal_round(shape: Shape, has_pins: Bool, edit rng: Rng) -> List<Puzzle> {
 }
 
 fn weave_round(shape: Shape, plan: Plan, edit rng: Rng) -> (Puzzle, Puzzle) {
+  var untidy = 0
   loop {
     knot = design(shape, plan.count, edit rng)
     var question = Question.count
@@ -66,6 +70,11 @@ fn weave_round(shape: Shape, plan: Plan, edit rng: Rng) -> (Puzzle, Puzzle) {
     }
 
     found = change.find(knot, plan.effect, edit rng) else continue
+    if untidy < most_untidy_knots and not change.is_tidy(found.after) {
+      untidy += 1
+      continue
+    }
+
     follow_up = Puzzle { shape, knot: found.after, question: :change(found.junction, knot) }
     return (Puzzle { shape, knot, question }, follow_up)
   }

@@ -10,9 +10,10 @@ pub data Weave { tiles: Set<Tile>, joints: Map<Junction, Joint> = Map() }
 
 pub fn Weave.joint(self, junction: Junction) -> Joint { @joints.get(junction) else :crossing }
 
-pub fn Weave.with_joint(take self, junction: Junction, joint: Joint) -> Weave {
-  @joints[junction] = joint
-  self
+pub fn Weave.with_joint(self, junction: Junction, joint: Joint) -> Weave {
+  var changed = self
+  changed.joints[junction] = joint
+  changed
 }
 
 fn Weave.is_inner_side(self, tile: Tile, side: Side) -> Bool {

@@ -3,20 +3,43 @@ import random
 import ./designer { design }
 import ./dye { Strand }
 import ./frames
-import ./paths { Course }
+import ./game { Pace }
 import ./picture { Picture }
+import ./session
+import ./showing
 
 const border_seed = 12
 
 fn weave_border() -> List<Strand> {
   var rng = random.new(border_seed)
-  knot = design(:frontispiece, 4, edit rng)
-  List.filled_by(knot.count(), dye => Strand { course: Course(knot.weave, knot.ribbons[dye]), dye })
+  showing.all_dyed(design(:frontispiece, 4, edit rng), [0, 1, 2, 3])
 }
 
 pub view Welcome() {
+  var pace = Pace.gaze
+
   <section class="welcome">
     <Frontispiece/>
+    <div class="start">
+      <p>"Take a short look at each of six knots, say what you saw, and watch the dye run."</p>
+      <div class="segmented" role="group" aria-label="Length of the look">
+        for choice in Pace.all {
+          <button
+            aria-label="{choice.title}, {choice.hint}"
+            aria-pressed={@pace == choice}
+            on.click={@pace = choice}
+          >
+            {choice.title}<small>{choice.hint}</small>
+          </button>
+        }
+      </div>
+      <div class="actions">
+        <button class="primary" on.click={session.start(session.todays_seed(), @pace)}>
+          "Play today’s knots"
+        </button>
+        <button on.click={session.start(session.fresh_seed(), @pace)}>"Play fresh knots"</button>
+      </div>
+    </div>
   </section>
 }
 

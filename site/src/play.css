@@ -1,0 +1,30 @@
+.play { display: grid; grid-template: auto minmax(15rem, 1fr) auto auto auto / minmax(0, 1fr); gap: 0.6rem }
+
+header { display: grid; grid-template-columns: 1fr auto 1fr; align-items: center; gap: 1rem }
+header p { margin: 0; color: var(--muted-foreground); font-size: 0.9rem; white-space: nowrap }
+.round { text-align: end }
+
+.pips { display: flex; gap: min(0.4rem, 1vw) }
+.pips i { width: min(0.65rem, 2vw); aspect-ratio: 1; border: 1px solid var(--input); rotate: 45deg }
+.pips i:nth-child(even):not(:last-child) { margin-inline-end: min(0.4rem, 1vw) }
+.pips .current { border: 2px solid var(--foreground) }
+.pips .right { border: none; background: var(--success) }
+.pips .wrong { border: none; border-radius: 50%; background: var(--destructive); scale: 0.7 }
+
+/* The words keep one height from phase to phase, so that the knot above them stays still. */
+.prompt { display: flex; align-items: center; justify-content: center; gap: 1.25rem; min-height: 5.5rem }
+.close-ups { display: flex; gap: 0.4rem }
+hgroup { text-align: center; text-wrap: balance }
+.close-ups + hgroup { flex: 0 1 30rem; text-align: start }
+h2 { font-size: clamp(1.2rem, 4vw, 1.85rem); font-weight: 500; line-height: 1.2 }
+
+.controls, .choices { display: flex; justify-content: center; gap: 0.5rem; outline: none }
+.controls button { min-width: 9rem; height: 3.25rem; font-size: 1.1rem }
+.choices button { border: 1px solid var(--gold); background: var(--paper) }
+.choices button:hover { background: color-mix(in oklab, var(--gold) 30%, var(--paper)) }
+.controls .numbers button { min-width: min(4rem, 16vw); font-size: 1.6rem }
+
+@media (max-width: 40rem) {
+  .prompt { gap: 0.75rem; min-height: 6.5rem }
+  hgroup p { font-size: 0.875rem; line-height: 1.3 }
+}

@@ -1,0 +1,112 @@
+// The screen for one question.
+import icons { Icon }
+import ./game { Game, Move }
+import ./markers { CloseUp }
+import ./puzzle { Puzzle }
+import ./session
+import ./stage { Stage }
+import ./words
+
+pub view Play(game: Game) {
+  live puzzle = game.puzzles[game.index]
+
+  <section class="play">
+    <Progress game={game}/>
+    <Stage game={game} key={game.index}/>
+    <div class="prompt">
+      if @puzzle.question is :change(junction, before) {
+        <div class="close-ups">
+          <CloseUp knot={before} junction={junction} caption="Before"/>
+          <CloseUp knot={@puzzle.knot} junction={junction} caption="After"/>
+        </div>
+      }
+      <Caption game={game} puzzle={@puzzle}/>
+    </div>
+    <Controls game={game}/>
+  </section>
+}
+
+view Progress(game: Game) {
+  marks = game.marks()
+
+  <header>
+    <p class="round">"Knot {game.index / 2 + 1} of {game.puzzles.size / 2}"</p>
+    <div class="pips" aria-hidden="true">
+      for index in 0..game.puzzles.size {
+        <i
+          class.right={marks.get(index) == true}
+          class.wrong={marks.get(index) == false}
+          class.current={index == game.index}
+        ></i>
+      }
+    </div>
+    <p class="score">"{game.score()} right"</p>
+  </header>
+}
+
+view Caption(game: Game, puzzle: Puzzle) {
+  guess = game.guesses.get(game.index)
+
+  <hgroup role="status">
+    if game.phase == :judged and guess is some(given) {
+      <h2 class={if given == puzzle.truth() { "success" } else { "danger" }}>
+        {words.verdict(given, puzzle.truth())}
+      </h2>
+    } else {
+      <h2>{words.question(puzzle)}</h2>
+    }
+    <p>
+      if guess is some(given) { "You said “{words.label(given)}”. " }
+      match game.phase {
+        :ready => "{words.briefing(puzzle, game.look_seconds())}"
+        :looking => "Answer whenever you’re ready."
+        :covered => "Time’s up. What’s your best guess?"
+        :dyeing => "Here comes the dye…"
+        :judged | :over => "{words.explanation(puzzle)}"
+      }
+    </p>
+  </hgroup>
+}
+
+view Controls(game: Game) {
+  <div class="controls">
+    match game.phase {
+      :ready => <MoveButton class="primary" autofocus move={:look}>
+        <Icon name={icons.eye}/>"Look"
+      </MoveButton>
+      :looking | :covered => <Choices puzzle={game.puzzles[game.index]}/>
+      :dyeing => <MoveButton class="ghost" autofocus move={:judge}>"Skip the dye"</MoveButton>
+      :judged | :over => <MoveButton class="primary" autofocus move={:next}>
+        {next_label(game)}<Icon name={icons.arrow_right}/>
+      </MoveButton>
+    }
+  </div>
+}
+
+fn next_label(game: Game) -> Text {
+  if game.index + 1 == game.puzzles.size { return "See your score" }
+  if game.index % 2 == 0 { "Change one junction" } else { "Next knot" }
+}
+
+// The group takes the focus and not a button, so that a stray Enter gives no answer.
+view Choices(puzzle: Puzzle) {
+  <div
+    class="choices"
+    class.numbers={puzzle.question is :count}
+    role="group"
+    aria-label="Your answer"
+    tabindex="-1"
+    autofocus
+  >
+    for index, answer in puzzle.choices() key index {
+      <MoveButton move={:guess(answer)}>{words.label(answer)}</MoveButton>
+    }
+  </div>
+}
+
+// Each button appears where the last one was, so the second half of a double click is ignored.
+view MoveButton(move: Move, children: view(), ...button) {
+  <button on.click={if event.click_count < 2 { session.play(move) }} ...>
+    children()
+  </button>
+}

@@ -1,0 +1,99 @@
+import test_tabs { css, open_blank_tab, wait }
+import ./player { answer, go_on, open, start_today }
+
+with test_tabs
+
+// Today's first knot has four ribbons, of 20, 8, 24 and 8 segments. Its follow-up halves the third.
+
+test "the knot shows only for the length of the look" {
+  tab = start_today()
+  expect tab.is_visible("Count the separate closed loops. You get 8 seconds.")
+  wait(1m)
+  expect tab.count(css(".trail")) == 0
+  tab.click("Look")
+  wait(7500ms)
+  expect tab.count(css(".trail")) == 4 and tab.count(css(".dyed, .breaks, .tally")) == 0
+  expect tab.texts(css(".fuse")) == ["1 s"]
+  wait(1s)
+  expect tab.count(css(".trail")) == 0 and tab.is_visible("Time’s up. What’s your best guess?")
+}
+
+test "the verdict and the score wait for the dye" {
+  tab = start_today()
+  tab.click("Look")
+  tab.click("4")
+  wait(1600ms)
+  expect tab.count(css(".dyed")) == 2 and tab.count(css(".tally button")) == 2
+  expect tab.is_visible("0 right") and tab.is_visible("How many ribbons?")
+  wait(3s)
+  expect tab.texts(css(".tally b")) == ["20", "8", "24", "8"]
+  expect tab.is_visible("1 right") and tab.is_visible("Right: there are 4 ribbons.")
+  expect tab.has_text(css(".prompt"), "60 segments make 4 ribbons.")
+  expect tab.attribute(css(".breaks"), "d") == "M80,80h80M200,40v80M240,80h80M160,80v80M240,80v80"
+}
+
+test "a wrong guess scores nothing, and a split is dyed in two colors" {
+  tab = start_today()
+  answer(tab, "3")
+  expect tab.is_visible("Not quite: there are 4 ribbons.") and tab.is_visible("0 right")
+  go_on(tab)
+  answer(tab, "Split one")
+  expect tab.is_visible("You said “Split one”. The knot had 4, and now has 5 ribbons.")
+  expect tab.texts(css(".tally b")) == ["12", "12"]
+  expect tab.texts(css(".tally span")).sorted() == ["Orchil", "Saffron"]
+  expect tab.count(css(".wrong:nth-child(1), .right:nth-child(2)")) == 2
+}
+
+test "a chip shows its ribbon alone, until it's pressed again or the question changes" {
+  tab = start_today()
+  answer(tab, "4")
+  tab.click("Woad, 8 segments")
+  expect tab.count(css(".dyed")) == 1
+  tab.click("Woad, 8 segments")
+  expect tab.count(css(".dyed")) == 4
+  tab.click("Woad, 8 segments")
+  go_on(tab)
+  answer(tab, "Split one")
+  expect tab.count(css(".dyed")) == 2
+}
+
+test "an early answer's clock doesn't cut the next look short" {
+  tab = start_today()
+  tab.click("Look")
+  wait(6s)
+  tab.click("4")
+  tab.click("Skip the dye")
+  go_on(tab)
+  tab.click("Look")
+  wait(4500ms)
+  expect tab.texts(css(".fuse")) == ["4 s"]
+}
+
+test "the clock waits while the tab is hidden" {
+  tab = start_today()
+  tab.click("Look")
+  wait(1500ms)
+  tab.hide()
+  wait(1m)
+  tab.show()
+  wait(200ms)
+  expect tab.texts(css(".fuse")) == ["7 s"]
+}
+
+test "Study has no clock" {
+  tab = open("/")
+  tab.click("Study, no clock")
+  tab.click("Play today’s knots")
+  tab.click("Look")
+  wait(10m)
+  expect tab.count(css(".trail")) == 4 and tab.count(css(".fuse")) == 0
+}
+
+test "with reduced motion, the dye arrives at once" {
+  tab = open_blank_tab()
+  tab.set_reduced_motion(true)
+  tab.visit("/")
+  for label in ["Play today’s knots", "Look", "4"] { tab.click(label) }
+
+  expect tab.count(css(".dyed")) == 4 and tab.is_visible("1 right")
+}

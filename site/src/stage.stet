@@ -1,0 +1,98 @@
+// The knot that's being asked about, with the clock for the look and the running of the dye.
+import ./curves { middle }
+import ./dye
+import ./frames
+import ./game { Game, Phase }
+import ./markers { Breaks, Cloth, Peephole, Pin, Ring }
+import ./picture { Picture }
+import ./puzzle { Puzzle }
+import ./session
+import ./showing
+import ./tally { Tally }
+
+pub view Stage(game: Game) {
+  var dyed_ms = 0.0
+  var singled_out: Int? = none
+  live puzzle = game.puzzles[game.index]
+  live is_covered = game.phase is :ready | :covered
+  live strands = if @is_covered { [] } else { showing.strands(game.puzzles, game.index) }
+  live dyed = if game.phase == :judged {
+    dye.finished(@strands)
+  } else {
+    dye.progress(@strands, @dyed_ms)
+  }
+
+  task run_dye {
+    run while game.phase == :dyeing
+
+    if not frames.prefers_stillness() {
+      await frames.animate(dye.total_ms(@strands), ms => @dyed_ms = ms)
+    }
+
+    session.play(:judge)
+  }
+
+  <div class="easel">
+    <Picture
+      shape={@puzzle.shape}
+      strands={@strands}
+      dyed={only(@dyed, @singled_out)}
+      role="img"
+      aria-label={if @is_covered { "A covered knot" } else { "An interlaced knot" }}
+    >
+      if @is_covered { <Cloth shape={@puzzle.shape}/> }
+      if game.phase == :judged { <Breaks weave={@puzzle.knot.weave}/> }
+      <Pointers puzzle={@puzzle} phase={game.phase}/>
+    </Picture>
+  </div>
+  <div class="gauge">
+    if game.phase == :looking and game.look_seconds() is some(seconds) { <Fuse seconds={seconds}/> }
+    if game.phase is :dyeing | :judged {
+      <Tally strands={@strands} dyed={@dyed} singled_out={edit @singled_out}/>
+    }
+  </div>
+}
+
+fn only(dyed: [F64], singled_out: Int?) -> List<F64> {
+  List.filled_by(dyed.size, index => if (singled_out else index) == index {
+    dyed[index]
+  } else {
+    0.0
+  })
+}
+
+// These show through the cover, so that none of the look is spent in finding them.
+view Pointers(puzzle: Puzzle, phase: Phase) {
+  if puzzle.question is :pins(pins) {
+    <Pin at={middle(puzzle.knot.weave, pins.first)}/>
+    <Pin at={middle(puzzle.knot.weave, pins.second)}/>
+  }
+  if puzzle.question is :change(junction, before) {
+    if phase is :ready | :looking {
+      <Peephole
+        class="as-it-was"
+        class.changing={phase == :looking}
+        knot={before}
+        junction={junction}
+      />
+    }
+    <Ring junction={junction}/>
+  }
+}
+
+view Fuse(seconds: Int) {
+  live total_ms = F64(seconds) * 1000.0
+  live left_ms = @total_ms - session.looked_ms
+
+  // The time that's been used is kept by the session, so leaving the screen wins none of it back.
+  task burn {
+    used_ms = session.looked_ms
+    await frames.animate(@left_ms, ms => session.set_looked_ms(used_ms + ms))
+    session.play(:cover)
+  }
+
+  <div class="fuse" role="timer">
+    <div class="track"><div class="thread" style.scale="{@left_ms / @total_ms} 1"></div></div>
+    <span>"{(@left_ms / 1000.0).ceil().to_fixed(0)} s"</span>
+  </div>
+}
