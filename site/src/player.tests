@@ -1,6 +1,5 @@
 // Steps that the page tests share.
 import test_tabs { BrowserTab, css, open_tab }
-import ./puzzle { Puzzle, deal }
 
 pub fn open(address: Str) -> BrowserTab {
   tab = open_tab(address)
@@ -8,14 +7,12 @@ pub fn open(address: Str) -> BrowserTab {
   tab
 }
 
+// A test's clock starts on March 1, 2027.
 pub fn start_today() -> BrowserTab {
   tab = open("/")
   tab.click("Play today’s knots")
   tab
 }
-
-// A test's clock starts on March 1, 2027.
-pub fn todays_puzzles() -> List<Puzzle> { deal(20270301) }
 
 pub fn answer(tab: BrowserTab, label: Str) {
   tab.click("Look")
@@ -24,3 +21,13 @@ pub fn answer(tab: BrowserTab, label: Str) {
 }
 
 pub fn go_on(tab: BrowserTab) { tab.click(css(".controls .primary")) }
+
+// Of today's questions, this gets the first, the eighth and the last wrong.
+pub fn finish_with_nine_right(tab: BrowserTab) {
+  for opening in ["1", "Different ribbons", "2", "Same ribbon", "3", "Same ribbon"] {
+    answer(tab, opening)
+    go_on(tab)
+    answer(tab, "Split one")
+    go_on(tab)
+  }
+}

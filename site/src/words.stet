@@ -48,11 +48,22 @@ pub fn verdict(guess: Answer, truth: Answer) -> Text {
 }
 
 pub fn explanation(puzzle: Puzzle) -> Text {
-  ribbons = puzzle.knot.count().with_noun("ribbon", "ribbons")
+  count = ribbons(puzzle.knot.count())
   if puzzle.question is :change(_, before) {
-    return "The knot had {before.count()}, and now has {ribbons}."
+    return "The knot had {before.count()}, and now has {count}."
   }
 
   segments = puzzle.knot.ribbons.sum(ribbon => ribbon.steps.size)
-  "{segments} segments make {ribbons}. The gold lines are the hidden breaks."
+  "{segments} segments make {count}. The gold lines are the hidden breaks."
+}
+
+pub fn ribbons(count: Int) -> Text { count.with_noun("ribbon", "ribbons") }
+
+// Guessing scores about five.
+pub table rating(score: Int) -> Str {
+  12      => "Flawless. The monks of Kells would have kept you."
+  10..=11 => "An illuminator’s eye. Hardly a ribbon got past you."
+  8..=9   => "A steady scribe. You’re following the thread."
+  6..=7   => "A promising apprentice. Try using the knot’s symmetry."
+  else    => "The knots won this time. Look for small loops first."
 }

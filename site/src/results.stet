@@ -1,0 +1,63 @@
+// The end of a game, with its six knots laid out in full color.
+import icons { Icon }
+import ./dye
+import ./game { Game }
+import ./picture { Picture }
+import ./puzzle { Puzzle }
+import ./session
+import ./showing
+import ./words
+
+pub view Results(game: Game) {
+  live marks = game.marks()
+
+  <section class="results">
+    <hgroup tabindex="-1" autofocus>
+      <h2>"{game.score()} of {@marks.size}"</h2>
+      <p>{words.rating(game.score())}</p>
+    </hgroup>
+    <ol class="sampler">
+      for index in 0..@marks.size by 2 {
+        <Swatch puzzle={game.puzzles[index]} marks={@marks[index..index + 2]}/>
+      }
+    </ol>
+    <div class="actions">
+      <button
+        class="primary"
+        on.click={if event.click_count < 2 { session.start(session.fresh_seed(), game.pace) }}
+      >
+        "Play fresh knots"
+      </button>
+    </div>
+  </section>
+}
+
+// `marks` has the opening question's mark and then the follow-up's.
+view Swatch(puzzle: Puzzle, marks: [Bool]) {
+  live strands = showing.all_dyed(puzzle.knot, showing.dyes_in_order(puzzle))
+
+  <li>
+    <Picture
+      class="thumbnail"
+      shape={puzzle.shape}
+      strands={@strands}
+      dyed={dye.finished(@strands)}
+      aria-hidden="true"
+    />
+    <h3>"{puzzle.shape.title}, {words.ribbons(puzzle.knot.count())}"</h3>
+    <p>
+      <Mark label={if puzzle.question is :count { "Count" } else { "Pins" }} is_right={marks[0]}/>
+      <Mark label="Junction" is_right={marks[1]}/>
+    </p>
+  </li>
+}
+
+view Mark(label: Str, is_right: Bool) {
+  <span class="mark" class.success={is_right} class.danger={not is_right}>
+    <Icon name={if is_right { icons.check } else { icons.x }}/>
+    {label}
+    <span class="sr-only">
+      if is_right { " right" } else { " wrong" }
+    </span>
+  </span>
+}
