@@ -4,7 +4,6 @@
 
 :root {
   --background: light-dark(#f5ecd9, #14110f);
-  --muted: light-dark(#eee4cd, #2a241f);
   --paper: light-dark(#fdf8ec, #231e1a);
   --ink: #1c1a2b;
   --linen: #efe4cc;
@@ -28,6 +27,8 @@ main {
 .actions { display: flex; flex-wrap: wrap; justify-content: center; gap: 0.5rem }
 .actions button { min-height: 2.75rem; padding-inline: 1rem; font-size: 1.05rem }
 .actions button:not(.primary) { border: 1px solid var(--gold); background: var(--paper) }
+
+.segmented { background: color-mix(in oklab, var(--gold) 14%, var(--background)) }
 
 @keyframes appear { from { opacity: 0 } }
 

@@ -1,4 +1,6 @@
 import site
+import ./addresses
+import ./game { Pace, Seed }
 import ./play { Play }
 import ./results { Results }
 import ./session
@@ -8,12 +10,36 @@ const config = site.Config { base: "./" }
 
 view Page() {
   <div class="page">
+    <Masthead/>
     <main>
-      if session.current is some(game) {
-        if game.phase == :over { <Results game={game}/> } else { <Play game={game}/> }
-      } else {
-        <Welcome/>
+      match addresses.screen {
+        :welcome => <Welcome/>
+        :game(seed, pace) => <GameScreen seed={seed} pace={pace}/>
       }
     </main>
   </div>
+}
+
+view Masthead() {
+  <header>
+    <a class="home" href="./" aria-label="How Many Ribbons">
+      <img src="icon.svg" alt=""/><span class="wide-only">"How Many Ribbons"</span>
+    </a>
+    <nav>
+      <a href="./">"Play"</a>
+    </nav>
+  </header>
+}
+
+view GameScreen(seed: Seed, pace: Pace) {
+  task open_game {
+    restart on seed, pace
+
+    session.open(seed, pace)
+  }
+
+  game = session.current else return
+
+  if game.seed != seed or game.pace != pace { return }
+  if game.phase == :over { <Results game={game}/> } else { <Play game={game}/> }
 }

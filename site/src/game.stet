@@ -57,13 +57,21 @@ pub fn Game.play(edit self, move: Move) {
   }
 }
 
+fn Game.is_right(self, index: Int) -> Bool { @guesses[index] == @puzzles[index].truth() }
+
 // Whether each guess was right. One that's still being dyed is left out, so as not to spoil it.
 pub fn Game.marks(self) -> List<Bool> {
   judged = if @phase == :dyeing { @index } else { @guesses.size }
-  List.filled_by(judged, index => @guesses[index] == @puzzles[index].truth())
+  List.filled_by(judged, index => @is_right(index))
 }
 
 pub fn Game.score(self) -> Int { @marks().count(is_right => is_right) }
+
+// This is known as soon as the last guess is made, even if the player leaves during its dye.
+pub fn Game.final_score(self) -> Int? {
+  if @guesses.size < @puzzles.size { return none }
+  List.filled_by(@guesses.size, index => @is_right(index)).count(is_right => is_right)
+}
 
 // How long the knot is shown for, which is longer for a larger one.
 pub fn Game.look_seconds(self) -> Int? {

@@ -1,10 +1,10 @@
 // The end of a game, with its six knots laid out in full color.
 import icons { Icon }
+import ./addresses
 import ./dye
 import ./game { Game }
 import ./picture { Picture }
 import ./puzzle { Puzzle }
-import ./session
 import ./showing
 import ./words
 
@@ -24,7 +24,7 @@ pub view Results(game: Game) {
     <div class="actions">
       <button
         class="primary"
-        on.click={if event.click_count < 2 { session.start(session.fresh_seed(), game.pace) }}
+        on.click={if event.click_count < 2 { addresses.play_fresh(game.pace) }}
       >
         "Play fresh knots"
       </button>

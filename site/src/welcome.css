@@ -16,6 +16,8 @@ hgroup p { margin-top: 0.5em; font-size: max(0.8rem, var(--tile) * 0.32); font-s
 .start { display: grid; justify-items: center; gap: 0.8rem; text-align: center }
 .segmented button { flex-direction: column; gap: 0; height: auto; padding: 0.3rem 1.1rem; font-size: 1rem }
 
+.lately { display: flex; flex-wrap: wrap; justify-content: center; gap: 0 1.5rem; font-size: 0.9rem }
+
 @media (orientation: portrait) and (max-width: 40rem) {
   .welcome { grid-template-rows: minmax(31rem, 1fr) auto }
   hgroup { --tile: min(100cqw / 8.65, 100cqh / 16.65); width: calc(var(--tile) * 3.1) }

@@ -1,5 +1,6 @@
 // The first screen, whose title is framed by a border that dyes itself.
 import random
+import ./addresses
 import ./designer { design }
 import ./dye { Strand }
 import ./frames
@@ -16,7 +17,7 @@ fn weave_border() -> List<Strand> {
 }
 
 pub view Welcome() {
-  var pace = Pace.gaze
+  var pace = session.history.entries.first()?.pace else Pace.gaze
 
   <section class="welcome">
     <Frontispiece/>
@@ -34,13 +35,29 @@ pub view Welcome() {
         }
       </div>
       <div class="actions">
-        <button class="primary" on.click={session.start(session.todays_seed(), @pace)}>
-          "Play today’s knots"
-        </button>
-        <button on.click={session.start(session.fresh_seed(), @pace)}>"Play fresh knots"</button>
+        <button class="primary" on.click={addresses.play_today(@pace)}>"Play today’s knots"</button>
+        <button on.click={addresses.play_fresh(@pace)}>"Play fresh knots"</button>
       </div>
+      <Lately pace={@pace}/>
     </div>
   </section>
+}
+
+view Lately(pace: Pace) {
+  scores = session.history.scores(pace)
+
+  <p class="lately">
+    if not scores.is_empty() {
+      <span>
+        "Your latest scores at {pace.title}: {scores[..min(scores.size, 5)].map(score => "{score}").join(", ")}"
+      </span>
+    }
+    if session.history.unfinished() is some(entry) {
+      <a href={addresses.of_game(entry.seed, entry.pace)}>
+        "Carry on from knot {entry.guesses.size / 2 + 1}"
+      </a>
+    }
+  </p>
 }
 
 view Frontispiece() {
