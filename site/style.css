@@ -8,6 +8,7 @@
   --ink: #1c1a2b;
   --linen: #efe4cc;
   --gold: #c79a3e;
+  --highlight: #27d3ff;
   --font-sans: "Iowan Old Style", "Palatino Linotype", Palatino, Georgia, "Liberation Serif", serif;
   --font-heading: var(--font-sans);
   --font-size: 1.0625rem;

@@ -1,18 +1,24 @@
 // Each screen's address is a query, so that the page works in any folder of any static host.
 import locale
 import router
+import ./draft
 import ./game { Pace, Seed }
+import ./shapes { Shape }
+import ./weave { Weave }
 
-pub type Screen = welcome | game(Seed, Pace)
+pub type Screen = welcome | game(Seed, Pace) | loom(code: Text)
 
-pub live screen = read_screen(router.query("game"), router.query("pace"))
+pub live screen = read_screen(router.query("game"), router.query("pace"), router.query("loom"))
 
-fn read_screen(game: Text?, pace: Text?) -> Screen {
+fn read_screen(game: Text?, pace: Text?, loom: Text?) -> Screen {
+  if loom is some(code) { return :loom(code) }
   seed = Seed.of(game?.to_int() else -1) else return :welcome
   :game(seed, Pace.from_name(pace else "") else :gaze)
 }
 
 pub fn of_game(seed: Seed, pace: Pace) -> Href { "?game={seed}&pace={pace.name}" }
+
+pub fn of_loom(shape: Shape, weave: Weave) -> Href { "?loom={draft.code(shape, weave)}" }
 
 // Everyone gets the same knots on the same date.
 pub fn play_today(pace: Pace) {

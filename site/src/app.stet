@@ -1,6 +1,7 @@
 import site
 import ./addresses
 import ./game { Pace, Seed }
+import ./loom { Loom }
 import ./play { Play }
 import ./results { Results }
 import ./session
@@ -14,6 +15,7 @@ view Page() {
     <main>
       match addresses.screen {
         :welcome => <Welcome/>
+        :loom(code) => <Loom code={code}/>
         :game(seed, pace) => <GameScreen seed={seed} pace={pace}/>
       }
     </main>
@@ -27,6 +29,11 @@ view Masthead() {
     </a>
     <nav>
       <a href="./">"Play"</a>
+      if addresses.screen is :loom(_) {
+        <span aria-current="page">"Loom"</span>
+      } else {
+        <a href="?loom=">"Loom"</a>
+      }
     </nav>
   </header>
 }

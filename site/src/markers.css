@@ -4,11 +4,11 @@
 
 .breaks { stroke: var(--gold); stroke-width: 3; stroke-linecap: round; animation: appear 0.8s }
 
-.halo { fill: #27d3ff; fill-opacity: 0.16; stroke: #27d3ff; stroke-width: 3 }
+.halo { fill: var(--highlight); fill-opacity: 0.16; stroke: var(--highlight); stroke-width: 3 }
 .head { fill: var(--ink); stroke: white; stroke-width: 1.5 }
-.glint { fill: #27d3ff }
+.glint { fill: var(--highlight) }
 
-.ring, .ring-shadow { fill: none; stroke: #27d3ff; stroke-width: 3 }
+.ring, .ring-shadow { fill: none; stroke: var(--highlight); stroke-width: 3 }
 .ring-shadow { stroke: var(--ink); stroke-opacity: 0.75; stroke-width: 6 }
 .backing { fill: var(--ink) }
 

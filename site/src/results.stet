@@ -21,6 +21,7 @@ pub view Results(game: Game) {
         <Swatch puzzle={game.puzzles[index]} marks={@marks[index..index + 2]}/>
       }
     </ol>
+    <p class="muted">"Press a knot to take it apart on the loom."</p>
     <div class="actions">
       <button
         class="primary"
@@ -37,14 +38,16 @@ view Swatch(puzzle: Puzzle, marks: [Bool]) {
   live strands = showing.all_dyed(puzzle.knot, showing.dyes_in_order(puzzle))
 
   <li>
-    <Picture
-      class="thumbnail"
-      shape={puzzle.shape}
-      strands={@strands}
-      dyed={dye.finished(@strands)}
-      aria-hidden="true"
-    />
-    <h3>"{puzzle.shape.title}, {words.ribbons(puzzle.knot.count())}"</h3>
+    <a href={addresses.of_loom(puzzle.shape, puzzle.knot.weave)}>
+      <Picture
+        class="thumbnail"
+        shape={puzzle.shape}
+        strands={@strands}
+        dyed={dye.finished(@strands)}
+        aria-hidden="true"
+      />
+      <h3>"{puzzle.shape.title}, {words.ribbons(puzzle.knot.count())}"</h3>
+    </a>
     <p>
       <Mark label={if puzzle.question is :count { "Count" } else { "Pins" }} is_right={marks[0]}/>
       <Mark label="Junction" is_right={marks[1]}/>

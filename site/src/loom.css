@@ -1,0 +1,9 @@
+.loom { display: grid; grid-template: auto minmax(20rem, 1fr) auto auto / minmax(0, 1fr); gap: 0.75rem }
+hgroup { text-align: center }
+h2 { font-size: 1.85rem; font-weight: 500 }
+.switches { display: flex; justify-content: center; gap: 1.5rem }
+select { width: auto; min-height: 2.75rem; background-color: var(--paper); font-size: 1.05rem }
+
+@media (max-width: 40rem) {
+  hgroup p { min-height: 2lh; font-size: 0.9rem; line-height: 1.25 }
+}

@@ -1,0 +1,102 @@
+// The loom, where there's no clock and any junction can be changed.
+import icons { Icon }
+import random
+import router
+import extra/undo
+import ./addresses
+import ./designer { design }
+import ./draft { Draft, from_code }
+import ./dye
+import ./handles { Handles }
+import ./markers { Breaks }
+import ./picture { Picture }
+import ./puzzle { most_ribbons }
+import ./shapes { Shape }
+import ./showing
+import ./words
+
+// These are outside the view, so that the work is still there after a game.
+var work = woven(:panel, 3)
+var history = undo.History<Draft>.new(max_steps: 200)
+
+fn woven(shape: Shape, seed: Int) -> Draft {
+  var rng = random.new(seed)
+  count = rng.between(3, most_ribbons)
+  Draft(shape, design(shape, count, edit rng))
+}
+
+fn put_up(take next: Draft) {
+  @history.record(@work)
+  @work = next
+}
+
+fn weave_another(shape: Shape) { put_up(woven(shape, Random.below(1_000_000))) }
+
+// `code` names the knot to open with. From then on, the address follows the work.
+pub view Loom(code: Str) {
+  var shows_dye = true
+  var shows_breaks = true
+  live address = addresses.of_loom(@work.shape, @work.knot.weave)
+  live strands = showing.all_dyed(@work.knot, @work.dyes)
+  live dyed = if @shows_dye { dye.finished(@strands) } else { dye.progress(@strands, 0.0) }
+
+  task open_link {
+    if code != draft.code(@work.shape, @work.knot.weave) and from_code(code) is some(linked) {
+      put_up(linked)
+    }
+  }
+
+  task follow_work {
+    restart on @address
+
+    router.replace(@address)
+  }
+
+  <section class="loom">
+    <hgroup role="status">
+      <h2>{words.ribbons(@work.knot.count())}</h2>
+      <p>{remark(@work.gained, @work.knot.count())}</p>
+    </hgroup>
+    <div class="easel">
+      <Picture
+        shape={@work.shape}
+        strands={@strands}
+        dyed={@dyed}
+        role="group"
+        aria-label="The knot"
+      >
+        if @shows_breaks { <Breaks weave={@work.knot.weave}/> }
+        <Handles key={@work.shape} weave={@work.knot.weave} on.turn={put_up(@work.turned(value))}/>
+      </Picture>
+    </div>
+    <div class="switches">
+      <label><input type="checkbox" role="switch" checked={edit @shows_dye}/>"Dye"</label>
+      <label><input type="checkbox" role="switch" checked={edit @shows_breaks}/>"Breaks"</label>
+    </div>
+    <Tools/>
+  </section>
+}
+
+table remark(gained: Int?, count: Int) -> Str {
+  none    | 1 => "Press any junction to change it. Can you split the ribbon?"
+  none    | _ => "Press any junction to change it. Can you make it all one ribbon?"
+  some(0) | _ => "That rerouted a ribbon, but neither split it nor joined it."
+  some(1) | _ => "That split a ribbon in two."
+  _       | 1 => "That joined the last two. It’s one endless ribbon."
+  _       | _ => "That joined two ribbons."
+}
+
+view Tools() {
+  <div class="actions">
+    <select aria-label="Shape" value={@work.shape} on.change={weave_another(value)}>
+      for shape in Shape.all { <option value={shape.name}>{shape.title}</option> }
+    </select>
+    <button on.click={weave_another(@work.shape)}><Icon name={icons.shuffle}/>"New knot"</button>
+    <button on.click={put_up(Draft.plain(@work.shape))}>
+      <Icon name={icons.eraser}/>"Clear breaks"
+    </button>
+    <button disabled={not @history.can_undo()} on.click={@history.undo(edit @work)}>
+      <Icon name={icons.undo_2}/>"Undo"
+    </button>
+  </div>
+}

@@ -1,0 +1,66 @@
+import test_tabs { css }
+import ./player { finish_with_nine_right, open, start_today }
+
+with test_tabs
+
+const plain_tablet = "/?loom=tablet-xxxxxxxxxxxxxxxxxxxxxx"
+
+// Every junction is a wall, so each of the fifteen tiles holds a ring.
+const rings = "/?loom=tablet-wwwwwwwwwwwwwwwwwwwwww"
+
+test "a junction goes round its three states, and the page says what each did" {
+  tab = open(rings)
+  expect tab.texts(css("h2")) == ["15 ribbons"]
+  tab.click("Junction 1, upright break")
+  expect tab.texts(css("hgroup > *")) == ["14 ribbons", "That joined two ribbons."]
+  expect tab.count(css(".dyed")) == 14
+  tab.click("Junction 1, level break")
+  expect tab.is_visible("That rerouted a ribbon, but neither split it nor joined it.")
+  tab.click("Junction 1, crossing")
+  expect tab.texts(css("hgroup > *")) == ["15 ribbons", "That split a ribbon in two."]
+}
+
+test "the work outlasts a visit to another screen, and a reload" {
+  tab = open(rings)
+  tab.click("Junction 1, upright break")
+  tab.click("Play")
+  tab.click("Loom")
+  expect tab.address() == "/?loom=tablet-rwwwwwwwwwwwwwwwwwwwww"
+  tab.reload()
+  expect tab.is_visible("14 ribbons")
+}
+
+test "Undo takes back a clearing and a change of shape" {
+  tab = open(rings)
+  tab.type("Shape", "Band")
+  tab.click("Clear breaks")
+  expect tab.is_visible("1 ribbon")
+  tab.click("Undo")
+  tab.click("Undo")
+  expect tab.address() == rings and tab.value("Shape") == "tablet"
+}
+
+test "the keys reach a junction and turn it" {
+  tab = open(plain_tablet)
+  tab.focus("Junction 1, crossing")
+  for key in ["left", "up", "right", "down", "down", "space"] { tab.press(key) }
+
+  expect tab.is_focused("Junction 11, upright break")
+}
+
+test "the dye and the breaks can be hidden" {
+  tab = open(rings)
+  expect tab.count(css(".dyed")) == 15 and tab.count(css(".breaks")) == 1
+  tab.click("Dye")
+  tab.click("Breaks")
+  expect tab.count(css(".dyed, .breaks")) == 0
+}
+
+test "a knot from a finished game opens on the loom, and Back returns to the score" {
+  tab = start_today()
+  finish_with_nine_right(tab)
+  tab.click("Band, 5 ribbons")
+  expect tab.texts(css("h2")) == ["5 ribbons"] and tab.value("Shape") == "band"
+  tab.back()
+  expect tab.is_visible("9 of 12")
+}
