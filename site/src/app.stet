@@ -1,4 +1,5 @@
 import site
+import widgets/toasts
 import ./addresses
 import ./game { Pace, Seed }
 import ./loom { Loom }
@@ -19,6 +20,7 @@ view Page() {
         :game(seed, pace) => <GameScreen seed={seed} pace={pace}/>
       }
     </main>
+    <toasts.ToastList/>
   </div>
 }
 

@@ -12,6 +12,7 @@ import ./markers { Breaks }
 import ./picture { Picture }
 import ./puzzle { most_ribbons }
 import ./shapes { Shape }
+import ./sharing { ShareButton }
 import ./showing
 import ./words
 
@@ -98,5 +99,6 @@ view Tools() {
     <button disabled={not @history.can_undo()} on.click={@history.undo(edit @work)}>
       <Icon name={icons.undo_2}/>"Undo"
     </button>
+    <ShareButton label="Copy link"/>
   </div>
 }

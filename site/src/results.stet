@@ -5,6 +5,7 @@ import ./dye
 import ./game { Game }
 import ./picture { Picture }
 import ./puzzle { Puzzle }
+import ./sharing { ShareButton }
 import ./showing
 import ./words
 
@@ -29,6 +30,7 @@ pub view Results(game: Game) {
       >
         "Play fresh knots"
       </button>
+      <ShareButton label="Challenge a friend" message={words.challenge(game)}/>
     </div>
   </section>
 }

@@ -1,4 +1,5 @@
 // What the game says.
+import ./game { Game }
 import ./puzzle { Answer, Puzzle }
 
 pub fn question(puzzle: Puzzle) -> Text {
@@ -66,4 +67,15 @@ pub table rating(score: Int) -> Str {
   8..=9   => "A steady scribe. You’re following the thread."
   6..=7   => "A promising apprentice. Try using the knot’s symmetry."
   else    => "The knots won this time. Look for small loops first."
+}
+
+// A result to send to a friend, which gives no answer away.
+pub fn challenge(game: Game) -> Text {
+  var marks = ""
+  for index, is_right in game.marks() {
+    if index > 0 and index % 2 == 0 { marks.add(" ") }
+    marks.add(if is_right { "◆" } else { "◇" })
+  }
+
+  "How Many Ribbons: {game.score()} of {game.puzzles.size} at {game.pace.title}\n{marks}\n"
 }

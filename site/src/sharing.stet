@@ -1,0 +1,22 @@
+// Copies a link to the screen that's showing.
+import browser
+import icons { Icon }
+import router
+import widgets/toasts
+
+action copy_link(message: Text) {
+  skip if running
+
+  if await Clipboard.write("{message}{window.origin}{router.url}") {
+    toasts.show("Copied. Paste it to a friend.", kind: :success)
+  } else {
+    toasts.show("This browser wouldn’t copy it. Share the page’s address instead.", kind: :error)
+  }
+}
+
+// `message` goes before the link.
+pub view ShareButton(label: Str, message: Str = "") {
+  <button on.click={if event.click_count < 2 { copy_link(message) }}>
+    <Icon name={icons.link}/>{label}
+  </button>
+}
