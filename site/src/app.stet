@@ -2,6 +2,7 @@ import site
 import widgets/toasts
 import ./addresses
 import ./game { Pace, Seed }
+import ./keyboard
 import ./loom { Loom }
 import ./play { Play }
 import ./results { Results }
@@ -11,7 +12,7 @@ import ./welcome { Welcome }
 const config = site.Config { base: "./" }
 
 view Page() {
-  <div class="page">
+  <div class="page" on.keydown={keyboard.press(event)}>
     <Masthead/>
     <main>
       match addresses.screen {
