@@ -2,6 +2,7 @@ import site
 import widgets/toasts
 import ./addresses
 import ./game { Pace, Seed }
+import ./help { Help }
 import ./keyboard
 import ./loom { Loom }
 import ./play { Play }
@@ -26,6 +27,8 @@ view Page() {
 }
 
 view Masthead() {
+  var shows_help = false
+
   <header>
     <a class="home" href="./" aria-label="How Many Ribbons">
       <img src="icon.svg" alt=""/><span class="wide-only">"How Many Ribbons"</span>
@@ -37,8 +40,10 @@ view Masthead() {
       } else {
         <a href="?loom=">"Loom"</a>
       }
+      <button class="plain" on.click={@shows_help = true}>"How it works"</button>
     </nav>
   </header>
+  if @shows_help { <Help on.close={@shows_help = false}/> }
 }
 
 view GameScreen(seed: Seed, pace: Pace) {

@@ -1,0 +1,60 @@
+// How the knots are made, and how to play.
+import widgets/dialog { Dialog }
+import ./dye
+import ./grid { Junction, Tile }
+import ./knot { Knot }
+import ./markers { Breaks }
+import ./picture { Ribbons }
+import ./showing
+import ./weave { Joint, Weave }
+import ./words
+
+pub view Help(on.close) {
+  <Dialog class="help" aria-label="How it works" on.close={on.close()}>
+    <h2 tabindex="-1" autofocus>"How it works"</h2>
+    <p>
+      "Ribbons run diagonally across a hidden grid, over and under by turns, and bounce off the "
+      "breaks in it. One break can change everything."
+    </p>
+    <div class="examples">
+      <Example joint={:crossing} caption="No break"/>
+      <Example joint={:wall} caption="Upright break"/>
+      <Example joint={:rail} caption="Level break"/>
+    </div>
+    <p>
+      "You get one look at each knot, to count its ribbons or to judge whether two pins share one. "
+      "How far apart the pins are won’t help you."
+    </p>
+    <p>
+      "Then one junction changes. If its two strands were one color, the change splits that ribbon. "
+      "If they were two, it joins them. So remember where the dye went."
+    </p>
+    <p class="muted">
+      <kbd>"Enter"</kbd>
+      " moves on, and "
+      <kbd>"1"</kbd>
+      " to "
+      <kbd>"5"</kbd>
+      " choose an answer, counting from the left."
+    </p>
+    <footer><button class="primary" on.click={on.close()}>"Got it"</button></footer>
+  </Dialog>
+}
+
+fn example(joint: Joint) -> Knot {
+  tiles = List.filled_by(6, index => Tile { column: index % 3, row: index / 3 })
+  Knot(Weave { tiles: Set.of(tiles) }.with_joint(Junction { tile: tiles[0], is_east: true }, joint))
+}
+
+view Example(joint: Joint, caption: Str) {
+  live knot = example(joint)
+  live strands = showing.all_dyed(@knot, [0, 1])
+
+  <figure>
+    <svg viewBox="-8 -8 256 176" aria-hidden="true">
+      <Ribbons strands={@strands} dyed={dye.finished(@strands)}/>
+      <Breaks weave={@knot.weave}/>
+    </svg>
+    <figcaption>{caption}<b>{words.ribbons(@knot.count())}</b></figcaption>
+  </figure>
+}
