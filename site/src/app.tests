@@ -1,4 +1,4 @@
-import test_tabs { css, open_tab, wait }
+import test_tabs { browser_only, css, open_tab, wait }
 
 with test_tabs
 
@@ -9,6 +9,31 @@ test "the title's border is dyed one ribbon at a time" {
   expect tab.count(css(".trail")) == 4 and tab.count(css(".dyed")) == 1
   wait(12s)
   expect tab.count(css(".dyed")) == 4 and tab.count(css(".drop")) == 0
+}
+
+test "the second half of a double click on Look gives no answer" {
+  tab = open_tab("/?game=1&pace=study")
+  browser_only()
+  tab.double_click("Look")
+  expect tab.is_visible("Answer whenever you’re ready.")
+}
+
+test "a phone shows the knot and its answers together, whichever way it's held" {
+  tab = open_tab("/?game=1&pace=study")
+  tab.click("Look")
+  for (width, height) in [(360, 640), (740, 360)] {
+    tab.resize(width, height)
+    (knot, answers) = (tab.bounding_box(css(".picture")), tab.bounding_box(css(".choices")))
+    expect answers.y + answers.height <= F64(height) and not answers.overlaps(knot)
+    expect not tab.overflows_horizontally(css("html"))
+  }
+}
+
+test "nothing breaks when the page is used at random" {
+  set_time_limit(120s)
+  tab = open_tab(each("/", "/?game=3&pace=glance", "/?loom="))
+  tab.set_frame_rate(4)
+  tab.run_random_steps(60)
 }
 
 test "the help shows what one break does, and keeps its keys from the game" {

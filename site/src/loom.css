@@ -6,4 +6,6 @@ select { width: auto; min-height: 2.75rem; background-color: var(--paper); font-
 
 @media (max-width: 40rem) {
   hgroup p { min-height: 2lh; font-size: 0.9rem; line-height: 1.25 }
+  .actions :global(button), select { padding-inline-start: 0.6rem; font-size: 0.9rem }
+  .actions :global(button) { padding-inline-end: 0.6rem }
 }

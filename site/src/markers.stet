@@ -53,10 +53,17 @@ pub view Peephole(knot: Knot, junction: Junction, ...g) {
     knot.ribbons.map(ribbon => Strand { course: Course(knot.weave, ribbon), dye: none })
 
   at = junction_point(junction)
-  <g style.clip-path="circle({ring_radius}px at {at.x}px {at.y}px) view-box" ...>
-    <circle class="backing" cx={at.x} cy={at.y} r={ring_radius}/>
-    <Ribbons strands={@strands} dyed={List.filled(@strands.size, 0.0)}/>
+  <g transform="translate({at.x} {at.y})" clip-path="url(#peephole)" ...>
+    <circle class="backing" r={ring_radius}/>
+    <g transform="translate({-at.x} {-at.y})">
+      <Ribbons strands={@strands} dyed={List.filled(@strands.size, 0.0)}/>
+    </g>
   </g>
+}
+
+// Every Peephole on the page is cut to this, which has to be drawn once.
+pub view PeepholeStencil() {
+  <clipPath id="peephole"><circle r={ring_radius}/></clipPath>
 }
 
 pub view CloseUp(knot: Knot, junction: Junction, caption: Str) {

@@ -77,9 +77,7 @@ view Trail(course: Course, dye: Dye?, dyed: F64) {
 view Shadows(course: Course) {
   live path = course.bridges(course.length(), Coat.outline.reach)
 
-  <path class="shadow" stroke-width="52" d={@path}/>
-  <path class="shadow" stroke-width="44" d={@path}/>
-  <path class="shadow" stroke-width="37" d={@path}/>
+  for width in 35..=51 by 4 { <path class="shadow" stroke-width={width} d={@path}/> }
   <path class="outline" d={@path}/>
 }
 

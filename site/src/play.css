@@ -15,7 +15,7 @@ header p { margin: 0; color: var(--muted-foreground); font-size: 0.9rem; white-s
 .prompt { display: flex; align-items: center; justify-content: center; gap: 1.25rem; min-height: 5.5rem }
 .close-ups { display: flex; gap: 0.4rem }
 hgroup { text-align: center; text-wrap: balance }
-.close-ups + hgroup { flex: 0 1 30rem; text-align: start }
+.close-ups + hgroup { flex: 0 1 31rem; text-align: start }
 h2 { font-size: clamp(1.2rem, 4vw, 1.85rem); font-weight: 500; line-height: 1.2 }
 
 .controls, .choices { display: flex; justify-content: center; gap: 0.5rem; outline: none }
@@ -27,4 +27,16 @@ h2 { font-size: clamp(1.2rem, 4vw, 1.85rem); font-weight: 500; line-height: 1.2 
 @media (max-width: 40rem) {
   .prompt { gap: 0.75rem; min-height: 6.5rem }
   hgroup p { font-size: 0.875rem; line-height: 1.3 }
+}
+
+/* In a short, wide window the words go beside the knot. */
+@media (min-aspect-ratio: 3 / 2) and (max-height: 40rem) {
+  .play { grid-template: auto 1fr auto auto / minmax(0, 1fr) 21rem; column-gap: 1.25rem }
+  .play > :global(.easel) { grid-row: 1 / -1 }
+  .prompt { grid-area: 2 / 2; flex-direction: column; gap: 0.25rem }
+  .close-ups + hgroup { flex: none; text-align: center }
+  h2 { font-size: 1.3rem }
+  hgroup p { font-size: 0.9rem; line-height: 1.3 }
+  header { gap: 0.5rem }
+  .pips { gap: 0.2rem }
 }

@@ -1,4 +1,5 @@
 .results { display: grid; align-content: center; gap: 1.25rem; text-align: center }
+.results > p { margin: 0 }
 hgroup { outline: none }
 h2 { font-size: 3rem; font-weight: 500; line-height: 1 }
 
@@ -21,5 +22,6 @@ li p { display: flex; justify-content: center; gap: 0.75rem; margin: 0; font-siz
 .mark { display: inline-flex; align-items: center; gap: 0.15rem }
 
 @media (max-width: 40rem) {
-  .sampler { grid-template-columns: repeat(2, minmax(0, 1fr)); column-gap: 0.75rem }
+  .sampler { grid-template-columns: repeat(2, minmax(0, 1fr)); gap: 0.75rem }
+  .results { gap: 0.75rem }
 }

@@ -15,6 +15,12 @@ test "the dye shows each answer" {
       :join => 1
     }
 
+    // The help says that a change splits a ribbon just if its strands were one color.
+    if puzzle.question is :change(junction, before) {
+      colors = Set.of(segments_at(junction).map(segment => before.ribbon_at(segment)))
+      expect (colors.size == 1) == (model_answer(puzzle) == :split)
+    }
+
     if puzzle.question is :pins(pins) {
       (pin, spot) = (middle(puzzle.knot.weave, pins.first), shown[0].course.spot_at(0.5))
       expect spot == Spot { x: F64(pin.x), y: F64(pin.y) }

@@ -3,7 +3,7 @@ import ./curves { middle }
 import ./dye
 import ./frames
 import ./game { Game, Phase }
-import ./markers { Breaks, Cloth, Peephole, Pin, Ring }
+import ./markers { Breaks, Cloth, Peephole, PeepholeStencil, Pin, Ring }
 import ./picture { Picture }
 import ./puzzle { Puzzle }
 import ./session
@@ -68,6 +68,7 @@ view Pointers(puzzle: Puzzle, phase: Phase) {
     <Pin at={middle(puzzle.knot.weave, pins.second)}/>
   }
   if puzzle.question is :change(junction, before) {
+    <PeepholeStencil/>
     if phase is :ready | :looking {
       <Peephole
         class="as-it-was"

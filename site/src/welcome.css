@@ -11,15 +11,18 @@ hgroup {
 }
 
 h1 { font-size: calc(var(--tile) * 1.05); font-weight: 500; line-height: 1.1 }
-hgroup p { margin-top: 0.5em; font-size: max(0.8rem, var(--tile) * 0.32); font-style: italic }
+hgroup p { margin-top: 0.5em; font-size: max(0.75rem, var(--tile) * 0.32); font-style: italic }
 
 .start { display: grid; justify-items: center; gap: 0.8rem; text-align: center }
+.start > p { margin: 0 }
 .segmented button { flex-direction: column; gap: 0; height: auto; padding: 0.3rem 1.1rem; font-size: 1rem }
 
 .lately { display: flex; flex-wrap: wrap; justify-content: center; gap: 0 1.5rem; font-size: 0.9rem }
 
 @media (orientation: portrait) and (max-width: 40rem) {
-  .welcome { grid-template-rows: minmax(31rem, 1fr) auto }
+  .welcome { grid-template-rows: minmax(28rem, 1fr) auto; gap: 0.75rem }
+  .actions { order: -1 }
+  .start > p { font-size: 0.9rem }
   hgroup { --tile: min(100cqw / 8.65, 100cqh / 16.65); width: calc(var(--tile) * 3.1) }
   h1 { font-size: calc(var(--tile) * 0.76) }
 }
