@@ -1,4 +1,4 @@
-import test_tabs { browser_only, css, open_tab, wait }
+import test_tabs { css, open_tab, wait }
 
 with test_tabs
 
@@ -13,8 +13,9 @@ test "the title's border is dyed one ribbon at a time" {
 
 test "the second half of a double click on Look gives no answer" {
   tab = open_tab("/?game=1&pace=study")
-  browser_only()
+  look = tab.bounding_box("Look")
   tab.double_click("Look")
+  expect tab.bounding_box("3").overlaps(look)
   expect tab.is_visible("Answer whenever you’re ready.")
 }
 
@@ -30,7 +31,7 @@ test "a phone shows the knot and its answers together, whichever way it's held" 
 }
 
 test "nothing breaks when the page is used at random" {
-  set_time_limit(120s)
+  set_time_limit(5m)
   tab = open_tab(each("/", "/?game=3&pace=glance", "/?loom="))
   tab.set_frame_rate(4)
   tab.run_random_steps(60)

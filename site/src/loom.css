@@ -9,3 +9,8 @@ select { width: auto; min-height: 2.75rem; background-color: var(--paper); font-
   .actions :global(button), select { padding-inline-start: 0.6rem; font-size: 0.9rem }
   .actions :global(button) { padding-inline-end: 0.6rem }
 }
+
+@media (min-aspect-ratio: 3 / 2) and (max-height: 40rem) {
+  .loom { grid-template: 1fr auto auto / minmax(0, 1fr) 21rem }
+  .easel { grid-row: 1 / -1 }
+}

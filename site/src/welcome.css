@@ -26,3 +26,8 @@ hgroup p { margin-top: 0.5em; font-size: max(0.75rem, var(--tile) * 0.32); font-
   hgroup { --tile: min(100cqw / 8.65, 100cqh / 16.65); width: calc(var(--tile) * 3.1) }
   h1 { font-size: calc(var(--tile) * 0.76) }
 }
+
+@media (min-aspect-ratio: 3 / 2) and (max-height: 32rem) {
+  .welcome { grid-template: 1fr / minmax(0, 1fr) 20rem }
+  .start { align-content: center }
+}
