@@ -1,6 +1,6 @@
 // The proof that a ribbon goes over, under, over, under, all the way round.
 import ./grid { Step }
-import ./knot { Knot, is_closed }
+import ./knot { Knot }
 import ./weave { Weave }
 
 pub proof fn every_ribbon_alternates(knot: Knot, index: Int) {
@@ -10,7 +10,6 @@ pub proof fn every_ribbon_alternates(knot: Knot, index: Int) {
   claim alternates(met)
   claim if met.size > 0 { met[met.size - 1].is_over() != met[0].is_over() }
 
-  prove is_closed(knot.weave, knot.ribbons[index].steps)
   trail_alternates(knot.weave, knot.ribbons[index].steps)
 }
 

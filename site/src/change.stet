@@ -31,8 +31,6 @@ pub fn find(knot: Knot, effect: Effect, edit rng: Rng) -> Change? {
   rng.shuffle(edit options)
   var found: Change? = none
   for (junction, joint) in options {
-    invariant if found is some(change) { has_effect(knot, change, effect) }
-
     if joint == knot.weave.joint(junction) { continue }
     after = Knot(knot.weave.with_joint(junction, joint))
     if after.count() != knot.count() + effect.extra_ribbons { continue }

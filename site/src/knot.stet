@@ -24,6 +24,7 @@ spec fn once_if(condition: Bool) -> Int {
 // A weave with its ribbons, which only `Knot.new` can make.
 pub type Knot { pub readonly weave: Weave, pub readonly ribbons: List<Ribbon> }
   claim every ribbon in @ribbons { is_closed(@weave, ribbon.steps) }
+  // Every segment of the weave is traced exactly once, and nothing outside it is.
   claim every segment: Segment {
     visits(@ribbons, segment) == once_if(@weave.tiles.has(segment.tile))
   }
@@ -35,7 +36,6 @@ pub fn Knot.new(take weave: Weave) -> Knot {
   var untraced = segments(weave), ribbons = List<Ribbon>()
   while not untraced.is_empty() {
     decreases untraced.size
-    invariant has_no_loose_end(weave, untraced)
     invariant every ribbon in ribbons { is_closed(weave, ribbon.steps) }
     invariant every segment: Segment {
       visits(ribbons, segment) + once_if(untraced.has(segment))
@@ -93,6 +93,7 @@ fn follow(weave: Weave, start: Step, edit untraced: Set<Segment>) -> List<Step> 
       == once_if((old untraced).has(segment))
   }
 
+  // Each step has only one that leads to it.
   prove every step: Step { weave.next(weave.next(step).reversed()) == step.reversed() } by {
     retraces(weave, step)
   }

@@ -46,6 +46,8 @@ pub fn Weave.crosses_after(self, step: Step) -> Bool { @joint_after(step) == :cr
 pub fn Weave.next(self, step: Step) -> Step {
   claim if @tiles.has(step.segment.tile) { @tiles.has(result.segment.tile) }
   claim result.segment != step.segment
+
+  // A ribbon changes between over and under at each crossing, and nowhere else.
   claim (result.is_over() != step.is_over()) == @crosses_after(step)
 
   (tile, side) = (step.segment.tile, step.exit())
