@@ -104,9 +104,6 @@ view Choices(puzzle: Puzzle) {
   </div>
 }
 
-// Each button appears where the last one was, so the second half of a double click is ignored.
 view MoveButton(move: Move, children: view(), ...button) {
-  <button on.click={if event.click_count < 2 { session.play(move) }} ...>
-    children()
-  </button>
+  <button on.click={session.play(move)} ...>children()</button>
 }

@@ -24,12 +24,7 @@ pub view Results(game: Game) {
     </ol>
     <p class="muted">"Press a knot to take it apart on the loom."</p>
     <div class="actions">
-      <button
-        class="primary"
-        on.click={if event.click_count < 2 { addresses.play_fresh(game.pace) }}
-      >
-        "Play fresh knots"
-      </button>
+      <button class="primary" on.click={addresses.play_fresh(game.pace)}>"Play fresh knots"</button>
       <ShareButton label="Challenge a friend" message={words.challenge(game)}/>
     </div>
   </section>

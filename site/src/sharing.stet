@@ -16,7 +16,7 @@ action copy_link(message: Text) {
 
 // `message` goes before the link.
 pub view ShareButton(label: Str, message: Str = "") {
-  <button on.click={if event.click_count < 2 { copy_link(message) }}>
+  <button on.click={copy_link(message)}>
     <Icon name={icons.link}/>{label}
   </button>
 }
