@@ -97,3 +97,21 @@ test "with reduced motion, the dye arrives at once" {
 
   expect tab.count(css(".dyed")) == 4 and tab.is_visible("1 right")
 }
+
+test "each kind of answer has its own verdict" {
+  tab = start_today()
+  for (guess, verdict) in [
+    ("4", "Right: there are 4 ribbons."),
+    ("Joined two", "Not quite: it split one ribbon in two."),
+    ("Same ribbon", "Not quite: the pins are on different ribbons."),
+    ("Split one", "Right: it split one ribbon in two."),
+    ("1", "Not quite: there are 2 ribbons."),
+    ("Split one", "Right: it split one ribbon in two."),
+    ("Same ribbon", "Right: the pins share a ribbon."),
+    ("Joined two", "Right: it joined two ribbons."),
+  ] {
+    answer(tab, guess)
+    expect tab.texts(css("h2")) == [verdict]
+    go_on(tab)
+  }
+}

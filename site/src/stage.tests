@@ -1,6 +1,6 @@
 // These read the drawing back as a player sees it, and check the rules against that alone.
 import test_tabs { BrowserTab, css }
-import ./player { go_on, start_today }
+import ./player { answer, go_on, start_today }
 
 with test_tabs
 
@@ -117,4 +117,30 @@ test "a follow-up differs from its knot only inside the ring" {
   for end in moved {
     expect (end.0 - x).abs() <= 20.0 and (end.1 - y).abs() <= 20.0
   }
+}
+
+// A bridge's coats differ in length, but each is two strokes that meet at its crossing.
+fn spanned(bridges: [Stroke]) -> List<Place> {
+  bridges.map(stroke => stroke.end).filter(end => bridges.any(other => other.start == end))
+}
+
+test "the dye ends up covering each ribbon and its bridges" {
+  tab = start_today()
+  answer(tab, "4")
+  for i in 1..=4 {
+    expect drawn(tab, ".dyed:nth-child({2 * i}) .face")
+      == drawn(tab, ".trail:nth-child({2 * i - 1}) .face")
+    bridges = ".bridges:nth-last-child({i})"
+    expect spanned(drawn(tab, "{bridges} > g > .face")) == spanned(drawn(tab, "{bridges} > .face"))
+  }
+}
+
+test "the peephole and the close-ups show the right side of a change" {
+  tab = start_today()
+  answer(tab, "4")
+  go_on(tab)
+  expect tab.texts(css("figcaption")) == ["Before", "After"]
+  expect tab.count(css(".as-it-was .trail")) == 4
+  expect tab.count(css("figure:first-child .trail")) == 4
+  expect tab.count(css("figure:last-child .trail")) == 5
 }
