@@ -51,9 +51,11 @@ fn attempt(shape: Shape, count: Int, edit rng: Rng) -> Knot? {
   none
 }
 
+pub fn toss(edit rng: Rng) -> Bool { rng.float() < 0.5 }
+
 fn any_motif(junctions: [Junction], edit rng: Rng) -> Motif {
   junction = junctions[rng.below(junctions.size)]
-  Motif { junction, joint: if rng.chance(0.5) { :wall } else { :rail } }
+  Motif { junction, joint: if toss(edit rng) { :wall } else { :rail } }
 }
 
 fn lay_out(shape: Shape, symmetry: Symmetry, motifs: [Motif]) -> Weave {

@@ -2,7 +2,7 @@
 import json { Json }
 import random { Rng }
 import ./change { Effect }
-import ./designer { design }
+import ./designer { design, toss }
 import ./grid { Junction }
 import ./knot { Knot }
 import ./pins { Pins, place }
@@ -41,6 +41,11 @@ pub fn Puzzle.choices(self) -> List<Answer> {
 pub fn deal(seed: Int) -> List<Puzzle> {
   claim result.size == 2 * round_shapes.size
 
+  // Links rely on a seed giving the same numbers in every release of Stet, which promises that of
+  // `below`, `float` and `shuffle`, but not of these.
+  claim never uses Rng.chance
+  claim never uses Rng.between
+
   var rng = random.new(seed), puzzles = List<Puzzle>()
   for index, shape in round_shapes { puzzles += deal_round(shape, index % 2 == 1, edit rng) }
 
@@ -52,9 +57,10 @@ data Plan { count: Int, should_share: Bool?, effect: Effect }
 
 // The answers are drawn before the search for a knot, so one that's hard to weave is no rarer.
 fn deal_round(shape: Shape, has_pins: Bool, edit rng: Rng) -> List<Puzzle> {
-  count = rng.between(if has_pins { 2 } else { 1 }, most_ribbons)
-  should_share = if has_pins { some(rng.chance(0.5)) } else { none }
-  effect = if count == 1 or rng.chance(0.5) { Effect.split } else { Effect.join }
+  fewest = if has_pins { 2 } else { 1 }
+  count = fewest + rng.below(most_ribbons - fewest + 1)
+  should_share = if has_pins { some(toss(edit rng)) } else { none }
+  effect = if count == 1 or toss(edit rng) { Effect.split } else { Effect.join }
   (opening, follow_up) = weave_round(shape, Plan { count, should_share, effect }, edit rng)
   [opening, follow_up]
 }
