@@ -22,33 +22,54 @@ pub Diary is Json
 
 fn Entry.is_of(self, game: Game) -> Bool { @seed == game.seed and @pace == game.pace }
 
-pub fn Diary.record(edit self, game: Game) {
-  // Another tab may have got further with the same game.
-  if @entries.any(entry => entry.is_of(game) and entry.guesses.size > game.guesses.size) { return }
+fn Diary.entry_of(self, game: Game) -> Entry? { @entries.first_where(entry => entry.is_of(game)) }
 
+// Whether there's a guess here that the game lacks, or a look that it's still offering.
+fn Entry.is_ahead_of(self, game: Game) -> Bool {
+  not game.guesses.starts_with(@guesses)
+    or (@has_looked and game.phase == :ready and @guesses.size == game.guesses.size)
+}
+
+// Brings a tab's game up to what's saved. Returns false if it wasn't behind.
+pub fn Diary.catch_up(self, edit game: Game) -> ignorable Bool {
+  entry = @entry_of(game) else return false
+  if not entry.is_ahead_of(game) { return false }
+  game.restore(entry.guesses, entry.has_looked)
+  true
+}
+
+// The game as it was left, or a new one.
+pub fn Diary.resume(self, seed: Seed, pace: Pace) -> Game {
+  var game = Game(seed, pace)
+  @catch_up(edit game)
+  game
+}
+
+// Makes a move in a tab's game and saves it, though other tabs may have been playing the same game.
+pub fn Diary.play(edit self, shown: Game, move: Move) -> Game {
+  var game = shown
+
+  // In a tab that's behind, the move was meant for a look or a question that has gone.
+  if @catch_up(edit game) { return game }
+  game.play(move)
+
+  // The move may have led to a question that another tab has looked at.
+  if @catch_up(edit game) { return game }
+  if game.phase != shown.phase and move is :look | :guess(_) { @record(game) }
+  game
+}
+
+fn Diary.record(edit self, game: Game) {
   @entries.retain(entry => not entry.is_of(game))
   @entries.insert(0, Entry {
     seed: game.seed,
     pace: game.pace,
     guesses: game.guesses,
-    has_looked: game.phase is :looking | :covered,
+    has_looked: game.has_looked(),
     final_score: game.final_score(),
   })
 
   @entries.truncate(most_entries)
-}
-
-// The game as it was left, or a new one. A timed look that was started counts as used up.
-pub fn Diary.resume(self, seed: Seed, pace: Pace) -> Game {
-  var game = Game(seed, pace)
-  entry = @entries.first_where(each => each.is_of(game)) else return game
-  for guess in entry.guesses {
-    for move in [Move.look, Move.guess(guess), Move.judge, Move.next] { game.play(move) }
-  }
-
-  if entry.has_looked { game.play(:look) }
-  if game.look_seconds() is not none { game.play(:cover) }
-  game
 }
 
 pub fn Diary.unfinished(self) -> Entry? {

@@ -57,6 +57,23 @@ pub fn Game.play(edit self, move: Move) {
   }
 }
 
+// Whether the look for the next guess has been started.
+pub fn Game.has_looked(self) -> Bool { @phase is :looking | :covered }
+
+// Puts the game where it was left elsewhere. A timed look that was started counts as used up.
+pub fn Game.restore(edit self, guesses: [Answer], has_looked: Bool) {
+  @guesses = guesses[..min(guesses.size, @puzzles.size)]
+  @index = min(guesses.size, @puzzles.size - 1)
+  @phase = restored_phase(guesses.size >= @puzzles.size, has_looked, @pace)
+}
+
+table restored_phase(is_finished: Bool, has_looked: Bool, pace: Pace) -> Phase {
+  true  | _     | _      => :over
+  false | false | _      => :ready
+  false | true  | :study => :looking
+  false | true  | _      => :covered
+}
+
 fn Game.is_right(self, index: Int) -> Bool { @guesses[index] == @puzzles[index].truth() }
 
 // Whether each guess was right. One that's still being dyed is left out, so as not to spoil it.

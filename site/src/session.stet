@@ -3,7 +3,7 @@ import storage
 import ./diary { Diary }
 import ./game { Game, Move, Pace, Seed }
 
-live saved = storage.slot("ribbons-diary", Diary {})
+live saved = storage.slot("ribbons-diary", Diary {}, on.outside_change: follow_other_tabs())
 pub live history = @saved.value
 
 pub var current: Game? = none
@@ -17,11 +17,14 @@ pub fn open(seed: Seed, pace: Pace) {
 }
 
 pub fn play(move: Move) {
-  var game = @current else return
+  game = @current else return
   if game.phase == :ready { @looked_ms = 0.0 }
-  game.play(move)
-  @saved.change(it => it.record(game))
-  @current = game
+  @current = @saved.change(it => it.play(game, move))
+}
+
+fn follow_other_tabs() {
+  var game = @current else return
+  if @history.catch_up(edit game) { @current = game }
 }
 
 pub fn set_looked_ms(ms: F64) { @looked_ms = ms }

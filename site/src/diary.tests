@@ -1,0 +1,91 @@
+type Tab = Int where 0 <= it < 3
+
+// `proceed` presses whatever the tab offers, so that a run gets well into a game. A tab that
+// doesn't `hear` is one that the browser hasn't yet told of another's save.
+type Action = proceed(choice: u8) | attempt(Move) | reload | hear
+
+fn offered(game: Game, choice: u8) -> Move {
+  choices = game.puzzles[game.index].choices()
+  match game.phase {
+    :ready => :look
+    :looking | :covered => :guess(choices[Int(choice) % choices.size])
+    :dyeing => :judge
+    :judged | :over => :next
+  }
+}
+
+test "however three tabs take turns, each question gets one look and one guess" (
+  turns: List<(Tab, List<Action>)>,
+) {
+  set_time_limit(120s)
+  var diary = Diary {}
+  fresh = diary.resume(5, :glance)
+  var tabs = List.filled(3, fresh), looks = List<Int>(), guesses = List<Answer>()
+  for (tab, actions) in turns {
+    for action in actions {
+      before = tabs[tab]
+      move: Move? = match action {
+        :proceed(choice) => offered(before, choice)
+        :attempt(attempted) => attempted
+        :reload | :hear => none
+      }
+
+      if action == :reload { tabs[tab] = fresh }
+      if move is some(made) {
+        tabs[tab] = diary.play(before, made)
+      } else {
+        diary.catch_up(edit tabs[tab])
+      }
+
+      after = tabs[tab]
+      if (after.index, after.phase) == (before.index, before.phase) { continue }
+      if after.phase == :looking {
+        expect not looks.has(after.index)
+        looks.push(after.index)
+      }
+
+      if after.phase == :dyeing {
+        some(:guess(given)) = move else panic("dye without a guess")
+        expect after.index == guesses.size
+        guesses.push(given)
+      }
+
+      var reloaded = copy fresh
+      diary.catch_up(edit reloaded)
+      expect after.guesses == guesses and reloaded.guesses == guesses
+      expect (reloaded.phase == :covered) == looks.has(guesses.size)
+    }
+  }
+}
+
+test "a guess from a tab that's behind isn't given to a later question" {
+  var diary = Diary {}
+  var ahead = diary.play(diary.resume(5, :glance), :look)
+  behind = diary.resume(5, :glance)
+  for _ in 0..16 { ahead = diary.play(ahead, offered(ahead, 0)) }
+
+  expect ahead.index == 4 and ahead.phase == :looking
+  caught_up = diary.play(behind, :guess(:ribbons(2)))
+  expect caught_up.guesses == ahead.guesses and caught_up.phase == :covered
+  expect diary.resume(5, :glance).guesses == ahead.guesses
+}
+
+fn begun(seed: Seed, guesses: [Answer]) -> Entry {
+  Entry { seed, pace: :gaze, guesses, has_looked: true, final_score: none }
+}
+
+test "the hundred and first game pushes out the one that was played longest ago" {
+  var diary = Diary { entries: List.filled_by(100, seed => begun(seed, [])) }
+  _ = diary.play(diary.resume(99, :gaze), :guess(:ribbons(1)))
+  expect diary.entries.map(entry => Int(entry.seed)) == [99] + List.filled_by(99, seed => seed)
+  _ = diary.play(diary.resume(100, :gaze), :look)
+  expect diary.entries.map(entry => Int(entry.seed)) == [100, 99] + List.filled_by(98, seed => seed)
+}
+
+test "saved guesses that don't fit their questions are wrong, and spare ones are ignored" {
+  misfit = Diary { entries: [begun(20270301, [:join, :split])] }.resume(20270301, :gaze)
+  expect misfit.marks() == [false, true] and misfit.index == 2
+  surplus =
+    Diary { entries: [begun(20270301, List.filled(20, Answer.split))] }.resume(20270301, :gaze)
+  expect surplus.phase == :over and surplus.score() == 4
+}
