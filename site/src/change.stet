@@ -13,18 +13,17 @@ pub table Effect | extra_ribbons: Int {
 pub data Change { junction: Junction, after: Knot }
 
 // Just one junction differs, and there's one ribbon more after a split and one fewer after a join.
-spec fn has_effect(before: Knot, change: Change, effect: Effect) -> Bool {
-  after = change.after
+pub spec fn has_effect(before: Knot, changed: Junction, after: Knot, effect: Effect) -> Bool {
   after.count() == (if effect == :split { before.count() + 1 } else { before.count() - 1 })
     and identical(after.weave.tiles, before.weave.tiles)
     and every junction: Junction {
-      (after.weave.joint(junction) != before.weave.joint(junction)) == (junction == change.junction)
+      (after.weave.joint(junction) != before.weave.joint(junction)) == (junction == changed)
     }
 }
 
 // Some changes only reroute a ribbon, and leave the count as it was. Those are never chosen.
 pub fn find(knot: Knot, effect: Effect, edit rng: Rng) -> Change? {
-  claim if result is some(change) { has_effect(knot, change, effect) }
+  claim if result is some(change) { has_effect(knot, change.junction, change.after, effect) }
 
   var options =
     knot.weave.junctions().flat_map(junction => Joint.all.map(joint => (junction, joint)))

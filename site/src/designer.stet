@@ -20,7 +20,7 @@ const symmetries: List<Symmetry> = [:quartered, :quartered, :mirrored, :half_tur
 type Motif { junction: Junction, joint: Joint }
 
 pub fn design(shape: Shape, count: Int, edit rng: Rng) -> Knot {
-  claim result.count() == count
+  claim result.count() == count and result.weave.tiles == shape.tiles()
 
   loop {
     if attempt(shape, count, edit rng) is some(knot) { return knot }
@@ -29,7 +29,7 @@ pub fn design(shape: Shape, count: Int, edit rng: Rng) -> Knot {
 
 // Scatters some breaks, and then moves one at a time, keeping each move that does no harm.
 fn attempt(shape: Shape, count: Int, edit rng: Rng) -> Knot? {
-  claim if result is some(knot) { knot.count() == count }
+  claim if result is some(knot) { knot.count() == count and knot.weave.tiles == shape.tiles() }
 
   symmetry = symmetries[rng.below(symmetries.size)]
   junctions = Weave { tiles: shape.tiles() }.junctions()

@@ -12,26 +12,48 @@ import ./knot { Knot }
 const least_gap = 2 * tile_width
 
 pub data Pins { first: Segment, second: Segment }
-data Candidates { first: Segment, on_it: Segment, off_it: Segment }
+pub data Candidates { first: Segment, on_it: Segment, off_it: Segment }
+
+// One of the traced ribbons runs along both segments.
+pub spec fn are_joined(knot: Knot, a: Segment, b: Segment) -> Bool {
+  any ribbon in knot.ribbons {
+    (any step in ribbon.steps { step.segment == a })
+      and any step in ribbon.steps { step.segment == b }
+  }
+}
+
+// The square of the distance between two pins in the picture, where a tile is 80 wide.
+pub spec fn spread(knot: Knot, pins: Pins) -> Int {
+  (a, b) = (middle(knot.weave, pins.first), middle(knot.weave, pins.second))
+  (a.x - b.x) * (a.x - b.x) + (a.y - b.y) * (a.y - b.y)
+}
+
+// Two pairs on the knot that have the same first pin and the same distance, but opposite answers.
+pub spec fn are_twins(knot: Knot, one: Pins, other: Pins) -> Bool {
+  tiles = knot.weave.tiles
+  one.first == other.first
+    and tiles.has(one.first.tile)
+    and tiles.has(one.second.tile)
+    and tiles.has(other.second.tile)
+    and spread(knot, one) == spread(knot, other)
+    and spread(knot, one) >= 160 * 160
+    and are_joined(knot, one.first, one.second) != are_joined(knot, other.first, other.second)
+}
 
 pub fn Pins.share_a_ribbon(self, knot: Knot) -> Bool {
+  claim result == are_joined(knot, @first, @second)
+
   knot.ribbons.any(ribbon => ribbon.has(@first) and ribbon.has(@second))
 }
 
-// Returns none if there's no fair place, as in a knot of one ribbon.
-pub fn place(knot: Knot, seed: Int, should_share: Bool) -> Pins? {
-  claim if result is some(pins) { pins.share_a_ribbon(knot) == should_share }
-
-  found = try candidates(knot, seed)
-  Pins { first: found.first, second: if should_share { found.on_it } else { found.off_it } }
+pub fn Candidates.pick(self, should_share: Bool) -> Pins {
+  Pins { first: @first, second: if should_share { @on_it } else { @off_it } }
 }
 
-// The coin changes the answer, but not whether there are pins, nor how far apart they're drawn.
-pub proof fn distance_gives_nothing_away(knot: Knot, seed: Int) {
-  claim (place(knot, seed, true) is none) == (place(knot, seed, false) is none)
-  claim if place(knot, seed, true) is some(heads) and place(knot, seed, false) is some(tails) {
-    gap_squared(knot, heads.first, heads.second) == gap_squared(knot, tails.first, tails.second)
-  }
+// The coin decides the answer, and has no say in how far apart the pins are.
+pub spec fn is_fair_choice(knot: Knot, found: Candidates) -> Bool {
+  (heads, tails) = (found.pick(true), found.pick(false))
+  are_twins(knot, heads, tails) and are_joined(knot, heads.first, heads.second)
 }
 
 fn gap_squared(knot: Knot, a: Segment, b: Segment) -> Int {
@@ -39,13 +61,19 @@ fn gap_squared(knot: Knot, a: Segment, b: Segment) -> Int {
 }
 
 fn Candidates.are_fair(self, knot: Knot) -> Bool {
-  gap_squared(knot, @first, @on_it) == gap_squared(knot, @first, @off_it)
+  claim result == is_fair_choice(knot, self)
+
+  gap = gap_squared(knot, @first, @on_it)
+  [@first, @on_it, @off_it].all(segment => knot.weave.tiles.has(segment.tile))
+    and gap == gap_squared(knot, @first, @off_it)
+    and gap >= least_gap * least_gap
     and Pins { first: @first, second: @on_it }.share_a_ribbon(knot)
     and not Pins { first: @first, second: @off_it }.share_a_ribbon(knot)
 }
 
-fn candidates(knot: Knot, seed: Int) -> Candidates? {
-  claim if result is some(found) { found.are_fair(knot) }
+// Returns none if there's no fair place, as in a knot of one ribbon.
+pub fn candidates(knot: Knot, seed: Int) -> Candidates? {
+  claim if result is some(found) { is_fair_choice(knot, found) }
 
   var rng = random.new(seed)
   var segments = knot.ribbons.flat_map(ribbon => ribbon.steps.map(step => step.segment))

@@ -8,8 +8,8 @@ test "either answer has its pins the same distance apart" {
   knot = design(shape, count, edit rng)
   label_of = labels(knot.weave)
   for seed in 0..20 {
-    heads = place(knot, seed, true) else panic("no pins")
-    tails = place(knot, seed, false) else panic("no pins")
+    places = candidates(knot, seed) else panic("no pins")
+    (heads, tails) = (places.pick(true), places.pick(false))
     expect label_of[cell(heads.first)] == label_of[cell(heads.second)]
     expect label_of[cell(tails.first)] != label_of[cell(tails.second)]
     gap = gap_squared(knot, heads.first, heads.second)
@@ -18,5 +18,5 @@ test "either answer has its pins the same distance apart" {
 }
 
 test "a single ribbon has no fair place for pins" {
-  expect place(Knot(plait(5, 3)), 1, each(true, false)) is none
+  expect candidates(Knot(plait(5, 3)), 1) is none
 }

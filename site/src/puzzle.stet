@@ -1,11 +1,11 @@
 // The questions in a game, which all follow from its seed.
 import json { Json }
 import random { Rng }
-import ./change { Effect }
+import ./change { Change, Effect, has_effect }
 import ./designer { design, toss }
 import ./grid { Junction }
 import ./knot { Knot }
-import ./pins { Pins, place }
+import ./pins { Candidates, Pins, are_joined, are_twins, candidates, is_fair_choice }
 import ./shapes { Shape }
 
 pub const most_ribbons = 5
@@ -19,6 +19,39 @@ pub type Answer = ribbons(Int) | same | different | split | join
 pub Answer is Json
 
 pub data Puzzle { shape: Shape, knot: Knot, question: Question }
+
+// The question has an answer among its choices, and the pins' distance doesn't tell which.
+pub spec fn is_fair(puzzle: Puzzle) -> Bool {
+  knot = puzzle.knot
+  match puzzle.question {
+    :count => 1 <= knot.ribbons.size <= 5
+    :pins(pair) => any twin: Pins { are_twins(knot, pair, twin) }
+    :change(junction, before) =>
+      has_effect(before, junction, knot, :split) or has_effect(before, junction, knot, :join)
+  }
+}
+
+spec fn is_round(shape: Shape, has_pins: Bool, opening: Puzzle, follow_up: Puzzle) -> Bool {
+  is_fair(opening)
+    and is_fair(follow_up)
+    and opening.shape == shape
+    and follow_up.shape == shape
+    and opening.knot.weave.tiles == shape.tiles()
+    and (if has_pins { opening.question is :pins(_) } else { opening.question is :count })
+    and follow_up.question is :change(_, before)
+    and identical(before, opening.knot)
+}
+
+// Each of six rounds is a knot and then its follow-up. Counting and pins take turns.
+pub spec fn is_whole_game(puzzles: [Puzzle]) -> Bool {
+  puzzles.size == 12 and has_rounds(puzzles, 6)
+}
+
+spec fn has_rounds(puzzles: [Puzzle], rounds: Int) -> Bool {
+  every round in 0..rounds {
+    is_round(round_shapes[round], round % 2 == 1, puzzles[2 * round], puzzles[2 * round + 1])
+  }
+}
 
 // No answer is stored. It's read from the traced ribbons, which are also what's drawn.
 pub fn Puzzle.truth(self) -> Answer {
@@ -37,9 +70,8 @@ pub fn Puzzle.choices(self) -> List<Answer> {
   }
 }
 
-// Each round is a knot and then its follow-up. Counting and pins take turns.
 pub fn deal(seed: Int) -> List<Puzzle> {
-  claim result.size == 2 * round_shapes.size
+  claim is_whole_game(result)
 
   // Links rely on a seed giving the same numbers in every release of Stet, which promises that of
   // `below`, `float` and `shuffle`, but not of these.
@@ -47,41 +79,78 @@ pub fn deal(seed: Int) -> List<Puzzle> {
   claim never uses Rng.between
 
   var rng = random.new(seed), puzzles = List<Puzzle>()
-  for index, shape in round_shapes { puzzles += deal_round(shape, index % 2 == 1, edit rng) }
+  for index, shape in round_shapes {
+    invariant puzzles.size == 2 * index and has_rounds(puzzles, index)
+
+    puzzles += deal_round(shape, index % 2 == 1, edit rng)
+  }
 
   puzzles
 }
 
-// A round's answers. `should_share` is none if it has no pins.
-data Plan { count: Int, should_share: Bool?, effect: Effect }
-
 // The answers are drawn before the search for a knot, so one that's hard to weave is no rarer.
 fn deal_round(shape: Shape, has_pins: Bool, edit rng: Rng) -> List<Puzzle> {
+  claim result.size == 2 and is_round(shape, has_pins, result[0], result[1])
+
   fewest = if has_pins { 2 } else { 1 }
   count = fewest + rng.below(most_ribbons - fewest + 1)
-  should_share = if has_pins { some(toss(edit rng)) } else { none }
+  should_share = has_pins and toss(edit rng)
   effect = if count == 1 or toss(edit rng) { Effect.split } else { Effect.join }
-  (opening, follow_up) = weave_round(shape, Plan { count, should_share, effect }, edit rng)
-  [opening, follow_up]
+  round = weave_round(shape, Plan { count, has_pins, effect }, edit rng)
+  [round.opening(should_share), round.follow_up()]
 }
 
-fn weave_round(shape: Shape, plan: Plan, edit rng: Rng) -> (Puzzle, Puzzle) {
+// What the search is told. The pins' coin isn't here, so it can't sway which knot or places are
+// kept.
+data Plan { count: Int, has_pins: Bool, effect: Effect }
+
+// A round whose second pin, if it has pins, could still go in either place.
+type Round { shape: Shape, knot: Knot, places: Candidates?, change: Change }
+  claim if @places is some(places) { is_fair_choice(@knot, places) }
+
+fn Round.opening(self, should_share: Bool) -> Puzzle {
+  question = if @places is some(places) {
+    Question.pins(places.pick(should_share))
+  } else {
+    Question.count
+  }
+
+  Puzzle { shape: @shape, knot: @knot, question }
+}
+
+fn Round.follow_up(self) -> Puzzle {
+  Puzzle { shape: @shape, knot: @change.after, question: :change(@change.junction, @knot) }
+}
+
+// The coin changes the answer, but not the knot, the first pin or how far apart the pins are drawn.
+pub proof fn distance_gives_nothing_away(round: Round) {
+  require round.places is not none
+
+  spec heads = round.opening(true)
+  spec tails = round.opening(false)
+  claim heads.truth() == :same and tails.truth() == :different
+  claim identical(heads.knot, tails.knot)
+  claim heads.question is :pins(one)
+    and tails.question is :pins(other)
+    and are_twins(heads.knot, one, other)
+}
+
+fn weave_round(shape: Shape, plan: Plan, edit rng: Rng) -> Round {
+  claim result.shape == shape and result.knot.weave.tiles == shape.tiles()
+  claim result.knot.count() == plan.count and (result.places is not none) == plan.has_pins
+  claim has_effect(result.knot, result.change.junction, result.change.after, plan.effect)
+
   var untidy = 0
   loop {
     knot = design(shape, plan.count, edit rng)
-    var question = Question.count
-    if plan.should_share is some(should_share) {
-      pair = place(knot, rng.below(Int.max_value()), should_share) else continue
-      question = :pins(pair)
-    }
-
+    places = if plan.has_pins { candidates(knot, rng.below(Int.max_value())) } else { none }
+    if plan.has_pins and places is none { continue }
     found = change.find(knot, plan.effect, edit rng) else continue
     if untidy < most_untidy_knots and not change.is_tidy(found.after) {
       untidy += 1
       continue
     }
 
-    follow_up = Puzzle { shape, knot: found.after, question: :change(found.junction, knot) }
-    return (Puzzle { shape, knot, question }, follow_up)
+    return Round { shape, knot, places, change: found }
   }
 }

@@ -35,11 +35,11 @@ test "every plan can be woven in every shape" {
   set_time_limit(120s)
   var rng = random.new(1)
   for shape in round_shapes {
-    _ = weave_round(shape, Plan { count: 1, should_share: none, effect: :split }, edit rng)
+    _ = weave_round(shape, Plan { count: 1, has_pins: false, effect: :split }, edit rng)
     for count in 2..=most_ribbons {
       for effect in Effect.all {
-        (opening, follow_up) =
-          weave_round(shape, Plan { count, should_share: true, effect }, edit rng)
+        round = weave_round(shape, Plan { count, has_pins: true, effect }, edit rng)
+        (opening, follow_up) = (round.opening(true), round.follow_up())
         expect opening.knot.count() == count and model_answer(opening) == :same
         expect model_answer(follow_up)
           == (if effect == :split { Answer.split } else { Answer.join })
