@@ -1,6 +1,6 @@
 // A game in progress: which question is up, what's been guessed, and what may happen next.
 import json { Json }
-import ./puzzle { Answer, Puzzle, deal }
+import ./puzzle { Answer, Puzzle, deal, is_correct, is_whole_game }
 
 pub type Seed = Int where 0 <= it <= 99_999_999
 
@@ -24,6 +24,7 @@ pub type Game {
   pub readonly phase: Phase = :ready,
   pub readonly guesses: List<Answer> = [],
 }
+  claim is_whole_game(@puzzles)
   claim 0 <= @index < @puzzles.size
   // Each question gets one guess, and neither dye nor verdict comes before it.
   claim @guesses.size == (if @phase is :dyeing | :judged | :over { @index + 1 } else { @index })
@@ -74,20 +75,42 @@ table restored_phase(is_finished: Bool, has_looked: Bool, pace: Pace) -> Phase {
   false | true  | _      => :covered
 }
 
-fn Game.is_right(self, index: Int) -> Bool { @guesses[index] == @puzzles[index].truth() }
+// Whether each of the first few guesses was right.
+fn Game.marks_up_to(self, size: Int) -> List<Bool> {
+  proved require 0 <= size <= @guesses.size
+  claim result == true_marks(self, size)
+
+  List.filled_by(size, index => @guesses[index] == @puzzles[index].truth())
+}
+
+spec fn true_marks(game: Game, size: Int) -> [Bool] {
+  range_list(0, size).map(index => is_correct(game.puzzles[index], game.guesses[index]))
+}
+
+spec fn verdicts_given(game: Game) -> Int {
+  if game.phase is :judged | :over { game.index + 1 } else { game.index }
+}
 
 // Whether each guess was right. One that's still being dyed is left out, so as not to spoil it.
 pub fn Game.marks(self) -> List<Bool> {
-  judged = if @phase == :dyeing { @index } else { @guesses.size }
-  List.filled_by(judged, index => @is_right(index))
+  claim result == true_marks(self, verdicts_given(self))
+
+  @marks_up_to(if @phase == :dyeing { @index } else { @guesses.size })
 }
 
-pub fn Game.score(self) -> Int { @marks().count(is_right => is_right) }
+pub fn Game.score(self) -> Int {
+  claim result == true_marks(self, verdicts_given(self)).count(is_right => is_right)
+
+  @marks().count(is_right => is_right)
+}
 
 // This is known as soon as the last guess is made, even if the player leaves during its dye.
 pub fn Game.final_score(self) -> Int? {
+  claim (result is none) == (@guesses.size < 12)
+  claim if result is some(score) { score == true_marks(self, 12).count(is_right => is_right) }
+
   if @guesses.size < @puzzles.size { return none }
-  List.filled_by(@guesses.size, index => @is_right(index)).count(is_right => is_right)
+  @marks_up_to(@guesses.size).count(is_right => is_right)
 }
 
 // How long the knot is shown for, which is longer for a larger one.

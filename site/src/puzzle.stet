@@ -43,18 +43,34 @@ spec fn is_round(shape: Shape, has_pins: Bool, opening: Puzzle, follow_up: Puzzl
 }
 
 // Each of six rounds is a knot and then its follow-up. Counting and pins take turns.
-pub spec fn is_whole_game(puzzles: [Puzzle]) -> Bool {
-  puzzles.size == 12 and has_rounds(puzzles, 6)
-}
+pub spec fn is_whole_game(puzzles: [Puzzle]) -> Bool { has_rounds(puzzles, 6) }
 
 spec fn has_rounds(puzzles: [Puzzle], rounds: Int) -> Bool {
-  every round in 0..rounds {
-    is_round(round_shapes[round], round % 2 == 1, puzzles[2 * round], puzzles[2 * round + 1])
+  puzzles.size == 2 * rounds
+    and (every puzzle in puzzles { is_fair(puzzle) })
+    and every round in 0..rounds {
+      is_round(round_shapes[round], round % 2 == 1, puzzles[2 * round], puzzles[2 * round + 1])
+    }
+}
+
+pub spec fn is_correct(puzzle: Puzzle, answer: Answer) -> Bool {
+  knot = puzzle.knot
+  match (puzzle.question, answer) {
+    (:count, :ribbons(count)) => knot.ribbons.size == count
+    (:pins(pair), :same) => are_joined(knot, pair.first, pair.second)
+    (:pins(pair), :different) => not are_joined(knot, pair.first, pair.second)
+    (:change(_, before), :split) => knot.ribbons.size == before.ribbons.size + 1
+    (:change(_, before), :join) => knot.ribbons.size == before.ribbons.size - 1
+    else => false
   }
 }
 
 // No answer is stored. It's read from the traced ribbons, which are also what's drawn.
 pub fn Puzzle.truth(self) -> Answer {
+  claim if is_fair(self) {
+    every answer: Answer { is_correct(self, answer) == (answer == result) }
+  }
+
   match @question {
     :count => :ribbons(@knot.count())
     :pins(pair) => if pair.share_a_ribbon(@knot) { :same } else { :different }
@@ -63,6 +79,8 @@ pub fn Puzzle.truth(self) -> Answer {
 }
 
 pub fn Puzzle.choices(self) -> List<Answer> {
+  claim if is_fair(self) { result.has(@truth()) }
+
   match @question {
     :count => List.filled_by(most_ribbons, index => Answer.ribbons(index + 1))
     :pins(_) => [:same, :different]
@@ -80,7 +98,7 @@ pub fn deal(seed: Int) -> List<Puzzle> {
 
   var rng = random.new(seed), puzzles = List<Puzzle>()
   for index, shape in round_shapes {
-    invariant puzzles.size == 2 * index and has_rounds(puzzles, index)
+    invariant has_rounds(puzzles, index)
 
     puzzles += deal_round(shape, index % 2 == 1, edit rng)
   }
