@@ -29,12 +29,47 @@ pub type Game {
   // Each question gets one guess, and neither dye nor verdict comes before it.
   claim @guesses.size == (if @phase is :dyeing | :judged | :over { @index + 1 } else { @index })
   claim if @phase == :over { @guesses.size == @puzzles.size }
+  claim every method { is_same_deal(self, old self) }
 
-pub fn Game.new(seed: Seed, pace: Pace) -> Game { Game { seed, pace, puzzles: deal(seed) } }
+pub spec fn is_same_deal(a: Game, b: Game) -> Bool {
+  a.seed == b.seed and a.pace == b.pace and identical(a.puzzles, b.puzzles)
+}
 
-// A move that doesn't suit the phase does nothing.
+pub fn Game.new(seed: Seed, pace: Pace) -> Game {
+  claim result.seed == seed and result.pace == pace and identical(result.puzzles, deal(seed))
+  claim result.index == 0 and result.phase == :ready
+
+  Game { seed, pace, puzzles: deal(seed) }
+}
+
+pub spec fn suits(game: Game, move: Move) -> Bool {
+  match move {
+    :look => game.phase == :ready
+    :cover => game.phase == :looking
+    :guess(answer) =>
+      game.phase is :looking | :covered and game.puzzles[game.index].choices().has(answer)
+    :judge => game.phase == :dyeing
+    :next => game.phase == :judged
+  }
+}
+
+// A move that suits the game is always made, and any other does nothing.
+pub spec fn leads_to(before: Game, move: Move, after: Game) -> Bool {
+  if not suits(before, move) { return identical(after, before) }
+  if move is :guess(answer) {
+    return after.phase == :dyeing and after.guesses == before.guesses + [answer]
+  }
+
+  after.guesses == before.guesses and match move {
+    :look => after.phase == :looking
+    :cover => after.phase == :covered
+    :judge => after.phase == :judged
+    else => after.phase == (if before.guesses.size == 12 { Phase.over } else { Phase.ready })
+  }
+}
+
 pub fn Game.play(edit self, move: Move) {
-  claim identical(@puzzles, old @puzzles)
+  claim leads_to(old self, move, self)
   claim every i, guess in old @guesses { @guesses.get(i) == guess }
 
   // There's no second look at a knot.
@@ -115,10 +150,32 @@ pub fn Game.final_score(self) -> Int? {
 
 // How long the knot is shown for, which is longer for a larger one.
 pub fn Game.look_seconds(self) -> Int? {
+  claim (result is none) == (@pace == :study)
+
   seconds = 3 + @puzzles[@index].knot.weave.tiles.size / 10
   match @pace {
     :glance => seconds
     :gaze => 2 * seconds
     :study => none
   }
+}
+
+// Only the prover uses this. Every game can be played to its end, and won.
+pub fn can_be_won(seed: Seed, pace: Pace) -> Bool {
+  claim result
+
+  var game = Game(seed, pace)
+  for index in 0..12 {
+    invariant game.guesses.size == index
+    invariant game.phase == (if index == 12 { Phase.over } else { Phase.ready })
+    invariant every i in 0..index { is_correct(game.puzzles[i], game.guesses[i]) }
+
+    truth = game.puzzles[index].truth()
+    game.play(:look)
+    game.play(:guess(truth))
+    game.play(:judge)
+    game.play(:next)
+  }
+
+  game.phase == :over and game.score() == 12
 }
