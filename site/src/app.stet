@@ -1,7 +1,8 @@
 import site
 import widgets/toasts
 import ./addresses
-import ./game { Pace, Seed }
+import ./diary { Diary }
+import ./game { Game, Pace, Seed }
 import ./help { Help }
 import ./keyboard
 import ./loom { Loom }
@@ -11,6 +12,12 @@ import ./session
 import ./welcome { Welcome }
 
 const config = site.Config { base: "./" }
+
+// No handler can go round the diary's rules, to make a move or to save one.
+claim never uses Game.play except [Diary.play]
+claim never uses Game.restore except [Diary.catch_up]
+claim never uses Game.new except [Diary.resume]
+claim never uses Storage.set except [session.play]
 
 view Page() {
   <div class="page" on.keydown={keyboard.press(event)}>

@@ -1,6 +1,6 @@
 // What's remembered of recent games. The knots aren't saved, since they follow from the seed.
 import json { Json }
-import ./game { Game, Move, Pace, Seed }
+import ./game { Game, Move, Pace, Seed, is_same_deal, leads_to, suits }
 import ./puzzle { Answer }
 
 const most_entries = 100
@@ -15,14 +15,66 @@ pub data Entry {
 }
 
 // The game that was played most recently comes first.
-pub data Diary { entries: List<Entry> = [] }
+pub type Diary { pub readonly entries: List<Entry> = [] }
+  claim every method { keeps_progress(old self, self) }
 
 pub Entry is Json
 pub Diary is Json
 
+pub fn Diary.new() -> Diary { Diary {} }
+
+spec fn position(diary: Diary, seed: Seed, pace: Pace) -> Int? {
+  diary.entries.find_where(entry => entry.seed == seed and entry.pace == pace)
+}
+
+// A game that isn't in the diary hasn't been started.
+spec fn saved(diary: Diary, seed: Seed, pace: Pace) -> Entry {
+  if position(diary, seed, pace) is some(at) { return diary.entries[at] }
+  Entry { seed, pace, guesses: [], has_looked: false, final_score: none }
+}
+
+spec fn looks_used(entry: Entry) -> Int {
+  entry.guesses.size + (if entry.has_looked { 1 } else { 0 })
+}
+
+// No saved guess is changed and no look is given back, until a game drops out of the last hundred.
+spec fn keeps_progress(was: Diary, now: Diary) -> Bool {
+  every seed: Seed {
+    every pace: Pace {
+      (before, after) = (saved(was, seed, pace), saved(now, seed, pace))
+      is_forgotten = position(was, seed, pace) is some(at)
+        and at >= 99
+        and position(now, seed, pace) is none
+        and now.entries.size == 100
+      is_forgotten
+        or (after.guesses.starts_with(before.guesses) and looks_used(after) >= looks_used(before))
+    }
+  }
+}
+
+// The game has the saved guess for each of its questions, and doesn't offer a look that's been
+// used.
+spec fn is_up_to_date(diary: Diary, game: Game) -> Bool {
+  entry = saved(diary, game.seed, game.pace)
+  game.guesses.starts_with(entry.guesses[..min(entry.guesses.size, 12)])
+    and (game.phase != :ready or looks_used(entry) <= game.index)
+}
+
+// The game has just the saved guesses. It offers the next look if that's unused, and no clock runs.
+spec fn is_as_saved(diary: Diary, game: Game) -> Bool {
+  entry = saved(diary, game.seed, game.pace)
+  game.guesses == entry.guesses[..min(entry.guesses.size, 12)] and match game.phase {
+    :ready => not entry.has_looked
+    :looking => entry.has_looked and game.pace == :study
+    :covered => entry.has_looked and game.pace != :study
+    :dyeing | :judged => false
+    :over => true
+  }
+}
+
 fn Entry.is_of(self, game: Game) -> Bool { @seed == game.seed and @pace == game.pace }
 
-fn Diary.entry_of(self, game: Game) -> Entry? { @entries.first_where(entry => entry.is_of(game)) }
+fn Diary.find(self, game: Game) -> Int? { @entries.find_where(entry => entry.is_of(game)) }
 
 // Whether there's a guess here that the game lacks, or a look that it's still offering.
 fn Entry.is_ahead_of(self, game: Game) -> Bool {
@@ -32,7 +84,12 @@ fn Entry.is_ahead_of(self, game: Game) -> Bool {
 
 // Brings a tab's game up to what's saved. Returns false if it wasn't behind.
 pub fn Diary.catch_up(self, edit game: Game) -> ignorable Bool {
-  entry = @entry_of(game) else return false
+  claim is_same_deal(game, old game) and is_up_to_date(self, game)
+  claim if is_up_to_date(self, old game) and old game.guesses.size < 12 { not result }
+  claim if result { is_as_saved(self, game) } else { identical(game, old game) }
+
+  at = @find(game) else return false
+  entry = @entries[at]
   if not entry.is_ahead_of(game) { return false }
   game.restore(entry.guesses, entry.has_looked)
   true
@@ -40,6 +97,8 @@ pub fn Diary.catch_up(self, edit game: Game) -> ignorable Bool {
 
 // The game as it was left, or a new one.
 pub fn Diary.resume(self, seed: Seed, pace: Pace) -> Game {
+  claim is_same_deal(result, Game(seed, pace)) and is_as_saved(self, result)
+
   var game = Game(seed, pace)
   @catch_up(edit game)
   game
@@ -47,6 +106,32 @@ pub fn Diary.resume(self, seed: Seed, pace: Pace) -> Game {
 
 // Makes a move in a tab's game and saves it, though other tabs may have been playing the same game.
 pub fn Diary.play(edit self, shown: Game, move: Move) -> Game {
+  spec before = saved(old self, shown.seed, shown.pace)
+  spec is_allowed = is_up_to_date(old self, shown) and suits(shown, move)
+  claim is_same_deal(result, shown) and is_up_to_date(self, result)
+
+  // A look or a guess that's allowed is taken and saved, and nothing else is.
+  claim if is_allowed and move is :look | :guess(_) {
+    leads_to(shown, move, result) and is_latest(self, result)
+  } else {
+    identical(self, old self)
+  }
+
+  // Every other game that's kept stays as it was.
+  claim every at in 1..@entries.size { (old @entries).has(@entries[at]) }
+
+  // The other moves are made too, though the next question's look may have been used.
+  claim if is_allowed and looks_used(before) <= shown.index + 1 { leads_to(shown, move, result) }
+
+  // No question gets a second timed look or a second guess, whatever the tab was showing.
+  claim if result.phase == :looking and shown.pace != :study and not identical(result, shown) {
+    looks_used(before) <= result.index < looks_used(saved(self, shown.seed, shown.pace))
+  }
+
+  claim if result.phase == :dyeing and not identical(result, shown) {
+    before.guesses.size <= result.index < saved(self, shown.seed, shown.pace).guesses.size
+  }
+
   var game = shown
 
   // In a tab that's behind, the move was meant for a look or a question that has gone.
@@ -59,8 +144,21 @@ pub fn Diary.play(edit self, shown: Game, move: Move) -> Game {
   game
 }
 
+spec fn is_latest(diary: Diary, game: Game) -> Bool {
+  entry = saved(diary, game.seed, game.pace)
+  position(diary, game.seed, game.pace) == 0
+    and entry.guesses == game.guesses
+    and looks_used(entry) == game.index + 1
+    and entry.final_score == game.final_score()
+}
+
 fn Diary.record(edit self, game: Game) {
-  @entries.retain(entry => not entry.is_of(game))
+  proved require game.guesses.starts_with(saved(self, game.seed, game.pace).guesses)
+  proved require game.phase != :ready
+    and looks_used(saved(self, game.seed, game.pace)) <= game.index + 1
+  claim is_latest(self, game)
+
+  if @find(game) is some(at) { @entries.remove(at) }
   @entries.insert(0, Entry {
     seed: game.seed,
     pace: game.pace,

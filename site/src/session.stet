@@ -3,7 +3,7 @@ import storage
 import ./diary { Diary }
 import ./game { Game, Move, Pace, Seed }
 
-live saved = storage.slot("ribbons-diary", Diary {}, on.outside_change: follow_other_tabs())
+live saved = storage.slot("ribbons-diary", Diary(), on.outside_change: follow_other_tabs())
 pub live history = @saved.value
 
 pub var current: Game? = none
