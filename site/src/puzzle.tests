@@ -51,7 +51,8 @@ test "every plan can be woven in every shape" {
 test "no cutoff on the pins' distance does much better than a coin" {
   set_time_limit(120s)
   var rng = random.new(1), trials = List<(Int, Bool)>()
-  shape = each(Shape.band, Shape.panel)
+  pinned = deal(0).filter(puzzle => puzzle.question is :pins(_))
+  shape = pinned[each(0..pinned.size)].shape
   for _ in 0..300 {
     puzzle = deal_round(shape, true, edit rng)[0]
     :pins(pair) = puzzle.question else panic("no pins")
@@ -75,4 +76,17 @@ test "every count comes up about as often, and so do splits and joins" {
   }
 
   expect 60 <= rounds.count(round => round[1].truth() == :join) <= 100
+}
+
+// A fair coin would be no use if every game, or every round of one, got the same toss.
+test "over many games, the three pairs of pins get every run of answers about as often" {
+  set_time_limit(5m)
+  var runs = Map<List<Answer>, Int>()
+  for seed in 0..160 {
+    run = deal(seed).filter(puzzle => puzzle.question is :pins(_)).map(puzzle => puzzle.truth())
+    runs.get_or_insert(run, 0) += 1
+  }
+
+  // Each is expected 20 times, with a standard deviation of just over 4.
+  expect runs.size == 8 and runs.all((_, times) => 8 <= times <= 32)
 }
