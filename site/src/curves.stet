@@ -38,6 +38,27 @@ pub fn curve(weave: Weave, step: Step) -> Curve {
   }
 }
 
+// A ribbon is drawn with no gap, and away from a crossing no third segment ends at the same point.
+pub proof fn curves_meet(weave: Weave, step: Step, other: Step) {
+  spec end = curve(weave, step).end
+  claim end == curve(weave, weave.next(step)).start
+  claim if curve(weave, other).start == end and not weave.crosses_after(step) {
+    other == weave.next(step) or other == step.reversed()
+  }
+}
+
+// A pin is exactly halfway along its segment, whichever way that's drawn, with nothing rounded.
+pub proof fn middle_is_on_the_curve(weave: Weave, step: Step) {
+  spec drawn = curve(weave, step)
+  spec pin = middle(weave, step.segment)
+  claim if drawn.is_pointed {
+    pin == drawn.control
+  } else {
+    4 * pin.x == drawn.start.x + 2 * drawn.control.x + drawn.end.x
+      and 4 * pin.y == drawn.start.y + 2 * drawn.control.y + drawn.end.y
+  }
+}
+
 // The point on the drawn ribbon that's halfway along a segment.
 pub fn middle(weave: Weave, segment: Segment) -> Point {
   Curve { start, control, end, is_pointed } = curve(weave, Step { segment, is_clockwise: true })

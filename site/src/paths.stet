@@ -1,14 +1,26 @@
 // Turns ribbons into SVG path data. Distances along a ribbon are counted in segments.
 import ./curves { Curve, Point, curve }
+import ./grid { Step }
 import ./knot { Ribbon }
 import ./weave { Weave }
 
 // A ribbon as it's drawn. `overpasses` has the distances at which it passes over a strand.
 pub data Course { curves: List<Curve>, overpasses: List<Int> }
 
+spec fn passes_over(weave: Weave, step: Step) -> Bool {
+  weave.crosses_after(step) and step.is_over()
+}
+
 pub fn Course.new(weave: Weave, ribbon: Ribbon) -> Course {
+  claim result.curves == ribbon.steps.map(step => curve(weave, step))
+  claim every at, step in ribbon.steps { result.overpasses.has(at + 1) == passes_over(weave, step) }
+
   var overpasses = List<Int>()
   for index, step in ribbon.steps {
+    invariant every at: Int {
+      overpasses.has(at) == (0 < at <= index and passes_over(weave, ribbon.steps[at - 1]))
+    }
+
     if weave.crosses_after(step) and step.is_over() { overpasses.push(index + 1) }
   }
 
