@@ -115,3 +115,15 @@ test "each kind of answer has its own verdict" {
     go_on(tab)
   }
 }
+
+test "a knot of one ribbon has its own verdict, in the color of its mark" {
+  (guess, verdict, color) = each(("1", "Right", "success"), ("2", "Not quite", "danger"))
+  tab = open("/?game=99999999")
+  for earlier in ["5", "Joined two", "Different ribbons", "Split one"] {
+    answer(tab, earlier)
+    go_on(tab)
+  }
+
+  answer(tab, guess)
+  expect tab.texts(css("h2.{color}")) == ["{verdict}: it’s all one ribbon."]
+}

@@ -21,3 +21,10 @@ test "the end shows the score, and each knot with its marks" {
   tab.click("Play fresh knots")
   expect tab.is_visible("Knot 1 of 6") and tab.is_visible("0 right")
 }
+
+test "the next game is at the same pace" {
+  tab = player.open("/?game=20270301&pace=study")
+  finish_with_nine_right(tab)
+  tab.click("Play fresh knots")
+  expect tab.is_visible("Count the separate closed loops. Take your time.")
+}

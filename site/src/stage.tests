@@ -229,3 +229,16 @@ test "before a follow-up's look, no more of the knot shows than is in the ring" 
   expect tab.count(css(`[clip-path="url(#peephole)"] .trail`)) == 13
   expect tab.attribute(css("#peephole > circle"), "r") == "50"
 }
+
+test "the old junction shows until the look, fades during it, and is gone for the verdict" {
+  tab = start_today()
+  answer(tab, "4")
+  go_on(tab)
+  expect tab.count(css(".as-it-was")) == 1 and tab.count(css(".changing")) == 0
+  tab.click("Look")
+  expect tab.count(css(".as-it-was.changing")) == 1
+  for label in ["Split one", "Skip the dye"] {
+    tab.click(label)
+    expect tab.count(css(".as-it-was")) == 0
+  }
+}

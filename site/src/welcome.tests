@@ -1,0 +1,46 @@
+import json
+import test_tabs { css }
+import ./diary { Entry }
+import ./player { answer, go_on, start_today }
+
+with test_tabs
+
+test "carrying on returns to the same knot at the same pace" {
+  tab = start_today()
+  for guess in ["4", "Split one", "Same ribbon"] {
+    answer(tab, guess)
+    go_on(tab)
+  }
+
+  tab.click("Play")
+  tab.click("Study, no clock")
+  tab.click("Carry on from knot 2")
+  expect tab.address() == "/?game=20270301&pace=gaze" and tab.is_visible("2 right")
+}
+
+test "the same knots at another pace are another game, and opening it ends the first's look" {
+  tab = start_today()
+  answer(tab, "4")
+  go_on(tab)
+  for label in ["Look", "Play", "Study, no clock", "Play today’s knots"] { tab.click(label) }
+
+  expect tab.is_visible("0 right") and tab.is_visible("Look")
+  tab.click("Play")
+  tab.click("Carry on from knot 1")
+  expect tab.is_visible("1 right") and tab.is_visible("Time’s up. What’s your best guess?")
+}
+
+test "the five latest scores are listed, with the newest first" {
+  entries = List.filled_by(7, seed => Entry {
+    seed,
+    pace: :gaze,
+    guesses: [],
+    has_looked: false,
+    final_score: if seed == 1 { none } else { some(seed + 3) },
+  })
+
+  tab = player.open("/")
+  tab.store(:local, "ribbons-diary", `{"entries":` + json.encode(entries) + `}`)
+  tab.reload()
+  expect tab.texts(css(".lately > *")) == ["Your latest scores at Gaze: 3, 5, 6, 7, 8"]
+}
