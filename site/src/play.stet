@@ -12,7 +12,7 @@ pub view Play(game: Game) {
 
   <section class="play">
     <Progress game={game}/>
-    <Stage game={game} key={game.index}/>
+    <Stage game={game} key={(game.seed, game.pace, game.index)}/>
     <div class="prompt">
       if @puzzle.question is :change(junction, before) {
         <div class="close-ups">

@@ -127,3 +127,18 @@ test "a knot of one ribbon has its own verdict, in the color of its mark" {
   answer(tab, guess)
   expect tab.texts(css("h2.{color}")) == ["{verdict}: it’s all one ribbon."]
 }
+
+// A player gets there by jumping through the browser's history. A test can only go back one step,
+// so it has the first game forgotten.
+test "going straight from one game to another carries no dye into the look" {
+  tab = start_today()
+  player.finish_with_nine_right(tab)
+  for label in ["Play fresh knots", "Look", "1"] { tab.click(label) }
+
+  wait(10s)
+  expect tab.count(css(".dyed")) > 0
+  tab.store(:local, "ribbons-diary", `{"entries":[]}`)
+  tab.back()
+  tab.click("Look")
+  expect tab.count(css(".trail")) == 4 and tab.count(css(".dyed")) == 0
+}
