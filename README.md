@@ -20,25 +20,43 @@ It's written in Stet, whose pages are experimental. It has been tried only in Ch
 **Proved,** for any tiles and any breaks:
 - Every ribbon closes. Tracing comes to an end, and takes in every segment exactly once (knot.stet).
 - A ribbon's crossings go over and under by turns all the way round, and each crossing has just one strand on top (alternation.stet, weave.stet).
+- A ribbon's curves meet end to end, its overpasses are just the crossings where it's on top, and a pin's place is exactly on its curve (curves.stet, paths.stet). Turning those into SVG is only tested.
 
-**Proved** of a game's moves (game.stet): each question takes one guess, which can't be changed, the dye and the verdict come only after it, and there's no going back to the look. That the screen follows the game is only tested.
+**Checked on every call.** A search proposes these and tests them. It's proved that every game that's dealt has only what passed (puzzle.stet), but not that the search ends.
+- A knot to count has 1 to 5 ribbons.
+- The second pin has two places on the knot, one on the first pin's ribbon and one off it. They're exactly the same straight-line distance from the first, which is at least two tiles. A coin picks between them once the search is over, and it's proved that this changes the answer and not the distance. Tossing that coin is only tested.
+- A follow-up changes one junction of the knot just before it, and leaves one ribbon more for a split or one fewer for a join. That it leaves the other ribbons alone is only tested.
 
-**Checked on every call.** A search proposes these and tests them, and it's proved that it returns nothing else:
-- The second pin has two places, one on the first pin's ribbon and one off it, and they're exactly the same straight-line distance from the first (pins.stet). A coin picks between them, so the distance says nothing about the answer.
-- A follow-up changes one junction, and leaves one ribbon more for a split or one fewer for a join (change.stet).
+**Proved,** for any seed (puzzle.stet, game.stet):
+- A game is six knots, each with its follow-up, and counting and pins take turns.
+- Each question has just one right answer, which comes from the traced ribbons and is among its choices.
+- A look, a guess or any other move is always made at its proper time, and does nothing at any other. So every game can be played to its end, and won.
+- Each question takes one guess, and there's no going back to the look. The dye and the verdict come only after the guess.
+- The marks and the score count just the right guesses, leaving out one that's still being dyed.
+
+**Proved** of what's saved, whatever the diary holds and however far behind a tab is (diary.stet):
+- Each look and guess goes into the diary as it's made, and the last guess brings the true score.
+- No saved guess is changed and no look is given back, until the game drops out of the last 100.
+- A question that the diary shows as guessed takes no other guess, and one that it shows as looked at gets no other timed look.
+- A game that's opened afresh has just its saved guesses.
+
+The compiler checks that every move goes through the diary, and that only `session.play` saves (app.stet). That this hands the diary to the browser and back is only tested. The rules hold only of what the browser keeps: it may be full, cleared or killed, and if two tabs save within a few milliseconds, it may lose one.
 
 **Only tested:**
-- The drawing. A test reads the SVG paths back through a whole game, checks that they close and alternate, and answers every question from them.
-- The answers and the score. Answers are compared with a second way of finding ribbons, which doesn't trace.
-- That the coin is fair, so that no cutoff on the pins' distance does much better than chance.
+- The drawing. Tests read the SVG paths back through eight whole games, and for random breaks in every shape. They check that the paths close, alternate and have every segment once, and they answer every question from them.
+- That the screen follows the game, and shows the knot and its dye only when it should.
+- That a ribbon turns the right way at each break. Answers are compared with a second way of finding ribbons, which doesn't trace.
+- That the coin is fair, so that no cutoff on the pins' distance does much better than chance in any of the three shapes that have pins.
+- That a seed always deals the same knots. Three games are on record in seeds.txt and are played on the page, and 100 more are kept as a hash.
 - That the searches finish. They have no limit, so a test weaves every count and follow-up in every shape. Symmetry rules out some counts in some shapes, so a new shape has to pass it.
-- The clock, the dye, the keys, saving, links and the loom.
+- The clock, the dye, the keys, links, the list of scores and the loom.
 
 ## Other things that it does
 - Counts from 1 to 5 are equally likely. A knot with pins has 2 to 5.
-- The clock stops while the tab is hidden or another screen is up, but not for the help. Reloading during a timed look uses it up.
-- The browser remembers the last 100 games, each by its seed and pace. Opening one again carries on with it, or shows its score.
-- Knots aren't saved, so a change to how they're dealt changes what old links and saved games show.
+- The clock stops while the tab is hidden or another screen is up, but not for the help. Reloading or opening another game during a timed look uses it up.
+- The browser remembers the last 100 games, each by its seed and pace. Opening one again carries on with it, or shows its score. The same knots at another pace are another game.
+- Tabs that have the same game open keep in step. A timed look goes to the tab that started it, either tab may then answer, and a guess in one moves the others on.
+- Knots aren't saved, so a change to how they're dealt would change what old links and saved games show. seeds.tests fails if that happens to one of its games.
 - With reduced motion, the dye arrives at once. Pressing a ribbon's chip shows it alone.
 - The game needs sight. The loom's junctions are labeled, and the arrow keys move among them.
 
