@@ -64,3 +64,11 @@ test "a knot from a finished game opens on the loom, and Back returns to the sco
   tab.back()
   expect tab.is_visible("9 of 12")
 }
+
+test "after a reload, Undo doesn't swap the work for a knot that was never shown" {
+  tab = open(rings)
+  tab.click("Junction 1, upright break")
+  expect tab.is_enabled("Undo")
+  tab.reload()
+  expect tab.is_disabled("Undo")
+}
