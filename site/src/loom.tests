@@ -1,4 +1,4 @@
-import test_tabs { css }
+import test_tabs { BrowserTab, css }
 import ./player { finish_with_nine_right, open, start_today }
 
 with test_tabs
@@ -71,4 +71,47 @@ test "after a reload, Undo doesn't swap the work for a knot that was never shown
   expect tab.is_enabled("Undo")
   tab.reload()
   expect tab.is_disabled("Undo")
+}
+
+type Action = turn(junction: u8) | clear | another | reshape | undo | leave_and_return | reload
+type Actions = List<Action> where it.size <= 12
+
+fn take_action(tab: BrowserTab, action: Action) {
+  match action {
+    :turn(junction) => tab.click(css("#junction-{Int(junction) % tab.count(css("circle[id]"))}"))
+    :clear => tab.click("Clear breaks")
+    :another => tab.click("New knot")
+    :reshape => tab.type("Shape", if tab.value("Shape") == "tablet" { "Band" } else { "Tablet" })
+    :undo => if tab.is_enabled("Undo") { tab.click("Undo") }
+    :leave_and_return => for label in ["Play", "Loom"] { tab.click(label) }
+    :reload => tab.reload()
+  }
+}
+
+// The ground and the breaks tell any knot from any other.
+fn knot_shown(tab: BrowserTab) -> List<Text> {
+  [".ground > :first-child", ".breaks"].map(
+    part => tab.attribute(css(part), "d") else panic("no path")
+  )
+}
+
+test "Undo goes back through just the knots that have been shown" (
+  is_from_link: Bool,
+  actions: Actions,
+) {
+  set_time_limit(5m)
+  tab = open(if is_from_link { rings } else { "/?loom=" })
+  var earlier = List<List<Text>>()
+  for action in actions {
+    before = knot_shown(tab)
+    take_action(tab, action)
+    match action {
+      :undo => expect knot_shown(tab) == (earlier.pop() else before)
+      :leave_and_return | :reload => expect knot_shown(tab) == before
+      else => earlier.push(before)
+    }
+
+    if action == :reload { earlier.clear() }
+    expect tab.is_disabled("Undo") == earlier.is_empty()
+  }
 }
