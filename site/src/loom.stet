@@ -19,6 +19,7 @@ import ./words
 // These are outside the view, so that the work is still there after a game.
 var work = woven(:panel, 3)
 var history = undo.History<Draft>.new(max_steps: 200)
+var has_been_opened = false
 
 fn woven(shape: Shape, seed: Int) -> Draft {
   var rng = random.new(seed)
@@ -45,6 +46,10 @@ pub view Loom(code: Str) {
     if code != draft.code(@work.shape, @work.knot.weave) and from_code(code) is some(linked) {
       put_up(linked)
     }
+
+    // A link may have replaced the first knot before anyone saw it, so Undo mustn't go there.
+    if not @has_been_opened { @history.clear() }
+    @has_been_opened = true
   }
 
   task follow_work {
