@@ -73,6 +73,18 @@ test "after a reload, Undo doesn't swap the work for a knot that was never shown
   expect tab.is_disabled("Undo")
 }
 
+// A player gets there by jumping through the browser's history. A test can only go back one step,
+// so it uses a fragment to put two of the loom's addresses side by side.
+test "going straight from one of the loom's addresses to another shows that one's knot" {
+  tab = open(rings)
+  tab.visit("{rings}#again")
+  tab.click("Clear breaks")
+  tab.back()
+  expect tab.address() == rings and tab.texts(css("h2")) == ["15 ribbons"]
+  tab.forward()
+  expect tab.address() == plain_tablet and tab.texts(css("h2")) == ["1 ribbon"]
+}
+
 type Action = turn(junction: u8) | clear | another | reshape | undo | leave_and_return | reload
 type Actions = List<Action> where it.size <= 12
 
