@@ -1,4 +1,4 @@
-import test_tabs { BrowserTab, css }
+import test_tabs { BrowserTab, css, open_blank_tab }
 import ./player { finish_with_nine_right, open, start_today }
 
 with test_tabs
@@ -125,5 +125,43 @@ test "Undo goes back through just the knots that have been shown" (
 
     if action == :reload { earlier.clear() }
     expect tab.is_disabled("Undo") == earlier.is_empty()
+  }
+}
+
+type Travel = use(Action) | add_to_history | back | forward
+type Travels = List<Travel> where it.size <= 12
+
+test "wherever the history leads, the loom shows what was left there, and its link does too" (
+  travels: Travels,
+) {
+  set_time_limit(5m)
+  (tab, friend) = (open(rings), open_blank_tab(browser: "phone"))
+  var left: List<List<Text>> = [knot_shown(tab)], at = 0
+  for number, travel in travels {
+    match travel {
+      :use(:leave_and_return) => continue
+      :use(action) => {
+        take_action(tab, action)
+        left[at] = knot_shown(tab)
+      }
+      :add_to_history => {
+        tab.visit("{tab.address().cut('#').0}#{number}")
+        left = left[..=at] + [left[at]]
+        at += 1
+      }
+      :back => if at > 0 {
+        tab.back()
+        at -= 1
+      }
+      :forward => if at + 1 < left.size {
+        tab.forward()
+        at += 1
+      }
+    }
+
+    expect knot_shown(tab) == left[at]
+    tab.click("Copy link")
+    friend.visit("/?{(tab.copied() else "").cut('?').1 else ""}")
+    expect knot_shown(friend) == left[at]
   }
 }
