@@ -34,7 +34,7 @@ fn put_up(take next: Draft) {
 
 fn weave_another(shape: Shape) { put_up(woven(shape, Random.below(1_000_000))) }
 
-// `code` names the knot to open with. From then on, the address follows the work.
+// `code` is the knot in the address. The work follows the address, and the address the work.
 pub view Loom(code: Str) {
   var shows_dye = true
   var shows_breaks = true
@@ -43,6 +43,8 @@ pub view Loom(code: Str) {
   live dyed = if @shows_dye { dye.finished(@strands) } else { dye.progress(@strands, 0.0) }
 
   task open_link {
+    restart on code
+
     if code != draft.code(@work.shape, @work.knot.weave) and from_code(code) is some(linked) {
       put_up(linked)
     }
