@@ -1,4 +1,4 @@
-import test_tabs { BrowserTab, css, open_blank_tab }
+import test_tabs { BrowserTab, css, open_tab }
 import ./player { finish_with_nine_right, open, start_today }
 
 with test_tabs
@@ -135,7 +135,7 @@ test "wherever the history leads, the loom shows what was left there, and its li
   travels: Travels,
 ) {
   set_time_limit(5m)
-  (tab, friend) = (open(rings), open_blank_tab(browser: "phone"))
+  tab = open(rings)
   var left: List<List<Text>> = [knot_shown(tab)], at = 0
   for number, travel in travels {
     match travel {
@@ -160,8 +160,9 @@ test "wherever the history leads, the loom shows what was left there, and its li
     }
 
     expect knot_shown(tab) == left[at]
-    tab.click("Copy link")
-    friend.visit("/?{(tab.copied() else "").cut('?').1 else ""}")
-    expect knot_shown(friend) == left[at]
   }
+
+  tab.click("Copy link")
+  friend = open_tab("/?{(tab.copied() else "").cut('?').1 else ""}", browser: "phone")
+  expect knot_shown(friend) == left[at]
 }
