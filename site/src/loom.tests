@@ -85,6 +85,16 @@ test "going straight from one of the loom's addresses to another shows that one'
   expect tab.address() == plain_tablet and tab.texts(css("h2")) == ["1 ribbon"]
 }
 
+test "undoing a join isn't called a join" {
+  tab = open(rings)
+  for label in ["Junction 1, upright break", "Junction 2, upright break", "Undo"] {
+    tab.click(label)
+  }
+
+  expect tab.texts(css("hgroup > *"))
+    == ["14 ribbons", "Press any junction to change it. Can you make it all one ribbon?"]
+}
+
 type Action = turn(junction: u8) | clear | another | reshape | undo | leave_and_return | reload
 type Actions = List<Action> where it.size <= 12
 
