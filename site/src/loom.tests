@@ -176,3 +176,18 @@ test "wherever the history leads, the loom shows what was left there, and its li
   friend = open_tab("/?{(tab.copied() else "").cut('?').1 else ""}", browser: "phone")
   expect knot_shown(friend) == left[at]
 }
+
+test "the loom's remark is about the last thing that was done to the knot" (actions: Actions) {
+  set_time_limit(5m)
+  tab = open(plain_tablet)
+  for action in actions.filter(action => action != :leave_and_return) {
+    before = tab.count(css(".trail"))
+    take_action(tab, action)
+    expect tab.has_text(css("hgroup p"), match (action, tab.count(css(".trail")) - before) {
+      (:turn(_), 1) => "That split"
+      (:turn(_), 0) => "That rerouted"
+      (:turn(_), -1) => "That joined"
+      else => "Press any junction"
+    })
+  }
+}
