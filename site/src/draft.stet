@@ -5,8 +5,7 @@ import ./knot { Knot }
 import ./shapes { Shape }
 import ./weave { Joint, Weave }
 
-// `gained` is how many ribbons the last change of a junction added, if there's been one.
-pub data Draft { shape: Shape, knot: Knot, dyes: List<Dye>, gained: Int? = none }
+pub data Draft { shape: Shape, knot: Knot, dyes: List<Dye> }
 
 pub fn Draft.new(shape: Shape, take knot: Knot) -> Draft {
   Draft { shape, dyes: List.filled_by(knot.count(), dye => dye), knot }
@@ -22,12 +21,7 @@ table following(joint: Joint) -> Joint {
 
 pub fn Draft.turned(self, junction: Junction) -> Draft {
   knot = Knot(@knot.weave.with_joint(junction, following(@knot.weave.joint(junction))))
-  Draft {
-    shape: @shape,
-    dyes: inherit(@knot, @dyes, knot),
-    gained: knot.count() - @knot.count(),
-    knot,
-  }
+  Draft { shape: @shape, dyes: inherit(@knot, @dyes, knot), knot }
 }
 
 table letter(joint: Joint) -> Str {

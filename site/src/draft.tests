@@ -6,8 +6,9 @@ test "any change gains or loses one ribbon at most, and the result survives a li
   var draft = Draft.plain(:tablet)
   junctions = draft.knot.weave.junctions()
   for pick in picks {
+    before = draft.knot.count()
     draft = draft.turned(junctions[Int(pick) % junctions.size])
-    expect draft.gained is some(gained) and gained.abs() <= 1
+    expect (draft.knot.count() - before).abs() <= 1
     expect Set.of(draft.dyes).size == draft.knot.count()
   }
 

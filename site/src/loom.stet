@@ -7,6 +7,7 @@ import ./addresses
 import ./designer { design }
 import ./draft { Draft, from_code }
 import ./dye
+import ./grid { Junction }
 import ./handles { Handles }
 import ./markers { Breaks }
 import ./picture { Picture }
@@ -21,6 +22,9 @@ var work = woven(:panel, 3)
 var history = undo.History<Draft>.new(max_steps: 200)
 var has_been_opened = false
 
+// How many ribbons were added, if the last thing that was done was to change a junction.
+var gained: Int? = none
+
 fn woven(shape: Shape, seed: Int) -> Draft {
   var rng = random.new(seed)
   count = rng.between(3, most_ribbons)
@@ -30,6 +34,18 @@ fn woven(shape: Shape, seed: Int) -> Draft {
 fn put_up(take next: Draft) {
   @history.record(@work)
   @work = next
+  @gained = none
+}
+
+fn turn(junction: Junction) {
+  before = @work.knot.count()
+  put_up(@work.turned(junction))
+  @gained = @work.knot.count() - before
+}
+
+fn take_back() {
+  @history.undo(edit @work)
+  @gained = none
 }
 
 fn weave_another(shape: Shape) { put_up(woven(shape, Random.below(1_000_000))) }
@@ -63,7 +79,7 @@ pub view Loom(code: Str) {
   <section class="loom">
     <hgroup role="status">
       <h2>{words.ribbons(@work.knot.count())}</h2>
-      <p>{remark(@work.gained, @work.knot.count())}</p>
+      <p>{remark(@gained, @work.knot.count())}</p>
     </hgroup>
     <div class="easel">
       <Picture
@@ -74,7 +90,7 @@ pub view Loom(code: Str) {
         aria-label="The knot"
       >
         if @shows_breaks { <Breaks weave={@work.knot.weave}/> }
-        <Handles key={@work.shape} weave={@work.knot.weave} on.turn={put_up(@work.turned(value))}/>
+        <Handles key={@work.shape} weave={@work.knot.weave} on.turn={turn(value)}/>
       </Picture>
     </div>
     <div class="switches">
@@ -85,7 +101,7 @@ pub view Loom(code: Str) {
   </section>
 }
 
-table remark(gained: Int?, count: Int) -> Str {
+table remark(added: Int?, count: Int) -> Str {
   none    | 1 => "Press any junction to change it. Can you split the ribbon?"
   none    | _ => "Press any junction to change it. Can you make it all one ribbon?"
   some(0) | _ => "That rerouted a ribbon, but neither split it nor joined it."
@@ -103,7 +119,7 @@ view Tools() {
     <button on.click={put_up(Draft.plain(@work.shape))}>
       <Icon name={icons.eraser}/>"Clear breaks"
     </button>
-    <button disabled={not @history.can_undo()} on.click={@history.undo(edit @work)}>
+    <button disabled={not @history.can_undo()} on.click={take_back()}>
       <Icon name={icons.undo_2}/>"Undo"
     </button>
     <ShareButton label="Copy link"/>
