@@ -95,6 +95,13 @@ test "undoing a join isn't called a join" {
     == ["14 ribbons", "Press any junction to change it. Can you make it all one ribbon?"]
 }
 
+const damage_notice = "That link is damaged, so this is another knot."
+
+test "a link that was cut short doesn't pass off another knot as its own" {
+  tab = open("/?loom=tablet-wwwwwwwwww")
+  expect tab.is_visible(damage_notice)
+}
+
 type Action = turn(junction: u8) | clear | another | reshape | undo | leave_and_return | reload
 type Actions = List<Action> where it.size <= 12
 
