@@ -198,3 +198,22 @@ test "the loom's remark is about the last thing that was done to the knot" (acti
     })
   }
 }
+
+test "any link to the loom either opens as it's written or is said to be damaged" (
+  place: u8,
+  removed: u8,
+  added: u8,
+) {
+  set_time_limit(5m)
+  whole = "tablet-xxwrwxxrxxxxrxxxrxxxxx"
+  from = 1 + Int(place) % whole.size
+  patches: List<Text> = ["", "x", "wr", "W", ".", "-", "%20", "%C3%A9"]
+  rest = whole[min(from + removed, whole.size)..]
+  link = "/?loom={whole[..from]}{patches[Int(added) % patches.size]}{rest}"
+  tab = open(link)
+  expect tab.is_visible(damage_notice) == (tab.address() != link)
+}
+
+test "the menu's link, which names no knot, isn't damaged" {
+  expect not open("/?loom=").is_visible(damage_notice)
+}
