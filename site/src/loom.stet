@@ -3,6 +3,7 @@ import icons { Icon }
 import random
 import router
 import extra/undo
+import widgets/toasts
 import ./addresses
 import ./designer { design }
 import ./draft { Draft, from_code }
@@ -37,6 +38,14 @@ fn put_up(take next: Draft) {
   @gained = none
 }
 
+fn put_up_linked(code: Str) {
+  if from_code(code) is some(linked) {
+    put_up(linked)
+  } else {
+    toasts.show("That link is damaged, so this is another knot.", kind: :warning)
+  }
+}
+
 fn turn(junction: Junction) {
   before = @work.knot.count()
   put_up(@work.turned(junction))
@@ -61,9 +70,7 @@ pub view Loom(code: Str) {
   task open_link {
     restart on code
 
-    if code != draft.code(@work.shape, @work.knot.weave) and from_code(code) is some(linked) {
-      put_up(linked)
-    }
+    if code != "" and code != draft.code(@work.shape, @work.knot.weave) { put_up_linked(code) }
 
     // A link may have replaced the first knot before anyone saw it, so Undo mustn't go there.
     if not @has_been_opened { @history.clear() }
