@@ -1,4 +1,4 @@
-import test_tabs
+import test_tabs { css }
 import ./player { start_today }
 
 with test_tabs
@@ -29,4 +29,12 @@ test "a digit on another screen gives no answer" {
   tab.press("4")
   tab.back()
   expect tab.is_visible("Answer whenever you’re ready.")
+}
+
+test "Enter still moves on after a click on the knot" {
+  tab = start_today()
+  player.answer(tab, "4")
+  tab.click(css(".picture"))
+  tab.press("enter")
+  expect tab.is_visible("Did that split a ribbon, or join two?")
 }
