@@ -1,4 +1,4 @@
-import test_tabs { css }
+import test_tabs { css, open_tab }
 import ./player { start_today }
 
 with test_tabs
@@ -37,4 +37,30 @@ test "Enter still moves on after a click on the knot" {
   tab.click(css(".picture"))
   tab.press("enter")
   expect tab.is_visible("Did that split a ribbon, or join two?")
+}
+
+type Press = enter | digit | click(place: u8)
+type Presses = List<Press> where it.size <= 30
+
+test "clicks beside the controls make no difference to what the keys do" (presses: Presses) {
+  set_time_limit(5m)
+  places: List<Text> = [".picture", "h2", ".score"]
+  steady = open_tab("/?game=1&pace=study")
+  fidgety = open_tab("/?game=1&pace=study", browser: "laptop")
+  for each_press in presses {
+    match each_press {
+      :enter => for tab in [steady, fidgety] { tab.press("enter") }
+      :digit => for tab in [steady, fidgety] { tab.press("1") }
+      :click(place) => fidgety.click(css(places[Int(place) % places.size]))
+    }
+
+    expect fidgety.texts(css(".round, hgroup")) == steady.texts(css(".round, hgroup"))
+  }
+}
+
+test "Enter on another control works just that control" {
+  tab = start_today()
+  player.answer(tab, "4")
+  tab.press_in(each("Woad, 8 segments", "How it works"), "enter")
+  expect tab.count(css(`dialog, [aria-pressed="true"]`)) == 1 and tab.count(css("h2.success")) == 1
 }
