@@ -1,6 +1,7 @@
-// The keys that answer a question. Enter does the rest, since the next button always has the focus.
+// The game's keys. The digits answer a question, and Enter does the rest.
 import widgets/shortcuts { Command, Keys, Listener }
 import ./addresses
+import ./game { Move, Phase }
 import ./puzzle { Answer }
 import ./session
 import ./words
@@ -17,12 +18,26 @@ fn commands(choices: [Answer]) -> List<Command<Answer>> {
   })
 }
 
+table onward(phase: Phase) -> Move? {
+  :ready  => :look
+  :dyeing => :judge
+  :judged => :next
+  else    => none
+}
+
 pub fn press(event: KeyEvent) {
   if addresses.screen is not :game(_, _) { return }
   game = session.current else return
 
   // A held Enter would otherwise run through the verdict and start the next look.
-  if event.repeat and event.key == "Enter" { event.prevent_default() }
+  if event.repeat and event.key == "Enter" { return event.prevent_default() }
+
+  // The next button has the focus and takes Enter itself, until a click leaves nothing focused.
+  if event.key == "Enter" and event.target_is_self and onward(game.phase) is some(move) {
+    event.prevent_default()
+    session.play(move)
+  }
+
   if @listener.press(event, commands(game.puzzles[game.index].choices())) is some(answer) {
     session.play(:guess(answer))
   }
