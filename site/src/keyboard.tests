@@ -1,3 +1,4 @@
+import random
 import test_tabs { css, open_tab }
 import ./player { start_today }
 
@@ -39,20 +40,16 @@ test "Enter still moves on after a click on the knot" {
   expect tab.is_visible("Did that split a ribbon, or join two?")
 }
 
-type Press = enter | digit | click(place: u8)
-type Presses = List<Press> where it.size <= 30
-
-test "clicks beside the controls make no difference to what the keys do" (presses: Presses) {
+test "through a whole game, clicks beside the controls make no difference to the keys" {
   set_time_limit(5m)
+  var rng = random.new(each(0..2))
   places: List<Text> = [".picture", "h2", ".score"]
   steady = open_tab("/?game=1&pace=study")
   fidgety = open_tab("/?game=1&pace=study", browser: "laptop")
-  for each_press in presses {
-    match each_press {
-      :enter => for tab in [steady, fidgety] { tab.press("enter") }
-      :digit => for tab in [steady, fidgety] { tab.press("1") }
-      :click(place) => fidgety.click(css(places[Int(place) % places.size]))
-    }
+  while steady.count(css(".results")) == 0 {
+    if rng.chance(0.5) { fidgety.click(css(places[rng.below(places.size)])) }
+    key = if rng.chance(0.7) { "enter" } else { "1" }
+    for tab in [steady, fidgety] { tab.press(key) }
 
     expect fidgety.texts(css(".round, hgroup")) == steady.texts(css(".round, hgroup"))
   }

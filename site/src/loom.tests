@@ -124,7 +124,14 @@ fn knot_shown(tab: BrowserTab) -> List<Text> {
   )
 }
 
-test "Undo goes back through just the knots that have been shown" (
+table expected_remark(action: Action, added: Int) -> Str {
+  :turn(_) | 1  => "That split"
+  :turn(_) | 0  => "That rerouted"
+  :turn(_) | -1 => "That joined"
+  _        | _  => "Press any junction"
+}
+
+test "Undo goes back through just the knots that were shown, and each remark is true" (
   is_from_link: Bool,
   actions: Actions,
 ) {
@@ -132,7 +139,7 @@ test "Undo goes back through just the knots that have been shown" (
   tab = open(if is_from_link { rings } else { "/?loom=" })
   var earlier = List<List<Text>>()
   for action in actions {
-    before = knot_shown(tab)
+    (before, ribbons_before) = (knot_shown(tab), tab.count(css(".trail")))
     take_action(tab, action)
     match action {
       :undo => expect knot_shown(tab) == (earlier.pop() else before)
@@ -142,6 +149,10 @@ test "Undo goes back through just the knots that have been shown" (
 
     if action == :reload { earlier.clear() }
     expect tab.is_disabled("Undo") == earlier.is_empty()
+    if action != :leave_and_return {
+      added = tab.count(css(".trail")) - ribbons_before
+      expect tab.has_text(css("hgroup p"), expected_remark(action, added))
+    }
   }
 }
 
@@ -182,21 +193,6 @@ test "wherever the history leads, the loom shows what was left there, and its li
   tab.click("Copy link")
   friend = open_tab("/?{(tab.copied() else "").cut('?').1 else ""}", browser: "phone")
   expect knot_shown(friend) == left[at]
-}
-
-test "the loom's remark is about the last thing that was done to the knot" (actions: Actions) {
-  set_time_limit(5m)
-  tab = open(plain_tablet)
-  for action in actions.filter(action => action != :leave_and_return) {
-    before = tab.count(css(".trail"))
-    take_action(tab, action)
-    expect tab.has_text(css("hgroup p"), match (action, tab.count(css(".trail")) - before) {
-      (:turn(_), 1) => "That split"
-      (:turn(_), 0) => "That rerouted"
-      (:turn(_), -1) => "That joined"
-      else => "Press any junction"
-    })
-  }
 }
 
 test "any link to the loom either opens as it's written or is said to be damaged" (
