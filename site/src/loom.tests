@@ -48,6 +48,16 @@ test "the keys reach a junction and turn it" {
   expect tab.is_focused("Junction 11, upright break")
 }
 
+test "Right goes right when a narrow window stands the knot on end" {
+  tab = open(plain_tablet)
+  tab.resize(500, 900)
+  tab.focus(css("#junction-11"))
+  from = tab.bounding_box(css("circle:focus"))
+  tab.press("right")
+  to = tab.bounding_box(css("circle:focus"))
+  expect to.x > from.x + 1.0 and (to.y - from.y).abs() < 1.0
+}
+
 test "the dye and the breaks can be hidden" {
   tab = open(rings)
   expect tab.count(css(".dyed")) == 15 and tab.count(css(".breaks")) == 1
