@@ -45,6 +45,7 @@ main {
   height: 100cqh;
 }
 
+/* handles.stet asks the same question, to turn the arrow keys with the knot. */
 @media (orientation: portrait) and (max-width: 40rem) {
   .easel > svg { width: 100cqh; height: 100cqw; rotate: 90deg }
 }

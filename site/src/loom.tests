@@ -51,7 +51,7 @@ test "the keys reach a junction and turn it" {
 test "Right goes right when a narrow window stands the knot on end" {
   tab = open(plain_tablet)
   tab.resize(500, 900)
-  tab.focus(css("#junction-11"))
+  tab.focus(css("#junction-10"))
   from = tab.bounding_box(css("circle:focus"))
   tab.press("right")
   to = tab.bounding_box(css("circle:focus"))
