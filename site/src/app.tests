@@ -1,4 +1,4 @@
-import test_tabs { css, open_tab, wait }
+import test_tabs { css, open_blank_tab, open_tab, wait }
 
 with test_tabs
 
@@ -28,6 +28,15 @@ test "a phone shows the knot and its answers together, whichever way it's held" 
     expect answers.y + answers.height <= F64(height) and not answers.overlaps(knot)
     expect not tab.overflows_horizontally(css("html"))
   }
+}
+
+test "a small phone doesn't scroll the top of the knot away, or cut off an answer" {
+  tab = open_blank_tab()
+  tab.resize(320, 440)
+  tab.visit("/?game=1")
+  tab.press("enter")
+  box = tab.bounding_box(css(each(".ribbons", ".choices > :first-child")))
+  expect box.x >= 0.0 and box.y >= 0.0
 }
 
 test "nothing breaks when the page is used at random" {
