@@ -39,6 +39,22 @@ test "a small phone doesn't scroll the top of the knot away, or cut off an answe
   expect box.x >= 0.0 and box.y >= 0.0
 }
 
+test "in windows of many sizes, every look shows the whole knot and all its answers" {
+  set_time_limit(5m)
+  tab = open_tab("/?game=1&pace=study")
+  tab.set_frame_rate(4)
+  (width, height) = (each(320, 560, 700), each(400, 470, 660))
+  tab.resize(width, height)
+  for _ in 0..12 {
+    tab.click("Look")
+    for box in tab.bounding_boxes(css(".picture > .ribbons, .choices button")) {
+      expect 0.0 <= box.x <= F64(width) - box.width and 0.0 <= box.y <= F64(height) - box.height
+    }
+
+    for key in ["1", "enter", "enter"] { tab.press(key) }
+  }
+}
+
 test "nothing breaks when the page is used at random" {
   set_time_limit(5m)
   tab = open_tab(each("/", "/?game=3&pace=glance", "/?loom="))
