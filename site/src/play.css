@@ -1,4 +1,9 @@
-.play { display: grid; grid-template: auto minmax(15rem, 1fr) auto auto auto / minmax(0, 1fr); gap: 0.6rem }
+/* The knot has to fit in the window together with what's below it, which takes about 16rem. */
+.play {
+  display: grid;
+  grid-template: auto minmax(clamp(8rem, 100dvh - 16rem, 15rem), 1fr) auto auto auto / minmax(0, 1fr);
+  gap: 0.6rem;
+}
 
 header { display: grid; grid-template-columns: 1fr auto 1fr; align-items: center; gap: 1rem }
 header p { margin: 0; color: var(--muted-foreground); font-size: 0.9rem; white-space: nowrap }
@@ -19,10 +24,11 @@ hgroup { text-align: center; text-wrap: balance }
 h2 { font-size: clamp(1.2rem, 4vw, 1.85rem); font-weight: 500; line-height: 1.2 }
 
 .controls, .choices { display: flex; justify-content: center; gap: 0.5rem; outline: none }
+.controls > * { scroll-margin-bottom: 0.5rem }
 .controls button { min-width: 9rem; height: 3.25rem; font-size: 1.1rem }
 .choices button { border: 1px solid var(--gold); background: var(--paper) }
 .choices button:hover { background: color-mix(in oklab, var(--gold) 30%, var(--paper)) }
-.controls .numbers button { min-width: min(4rem, 16vw); font-size: 1.6rem }
+.controls .numbers button { min-width: min(4rem, 16vw); padding-inline: 0; font-size: 1.6rem }
 
 @media (max-width: 40rem) {
   .prompt { gap: 0.75rem; min-height: 6.5rem }
