@@ -14,6 +14,8 @@ spec fn passes_over(weave: Weave, step: Step) -> Bool {
 pub fn Course.new(weave: Weave, ribbon: Ribbon) -> Course {
   claim result.curves == ribbon.steps.map(step => curve(weave, step))
   claim every at, step in ribbon.steps { result.overpasses.has(at + 1) == passes_over(weave, step) }
+  claim every at in result.overpasses { 0 <= at <= ribbon.steps.size }
+  claim result.overpasses.has(0) == result.overpasses.has(ribbon.steps.size)
 
   var overpasses = List<Int>()
   for index, step in ribbon.steps {
