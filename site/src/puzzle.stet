@@ -88,6 +88,14 @@ pub fn Puzzle.choices(self) -> List<Answer> {
   }
 }
 
+// Questions of one kind offer the same choices in the same order, whatever their answers are.
+pub proof fn choices_give_nothing_away(one: Puzzle, other: Puzzle) {
+  require (one.question, other.question) is (:count, :count)
+    | (:pins(_), :pins(_))
+    | (:change(_, _), :change(_, _))
+  claim one.choices() == other.choices()
+}
+
 pub fn deal(seed: Int) -> List<Puzzle> {
   claim is_whole_game(result)
 
