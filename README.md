@@ -11,9 +11,15 @@ A game is six knots, from a small tablet to a carpet page. Press **Look**, and t
 
 It's written in Stet, whose pages are experimental. It has been tried only in Chromium.
 
+## Questions for the owner
+- **Should a replay be marked?** The same knots at another pace are another game. So someone can learn the answers at Study, and then share a perfect score at Glance. The page could label that a replay, or allow one game for each seed.
+- **Should a knot of one ribbon have a follow-up?** It can only be split, so that's a free point in one follow-up out of ten. It could go unscored.
+- **Should the help stop the clock?** It covers the knot while the look runs on. Stopping the clock would mean covering the knot completely.
+- **Should the loom save its work, and have Redo?** The knot lasts only in the open page and in the loom's address, and what's undone is gone.
+
 ## Where the brief was open
 - A junction can change in a way that neither splits nor joins. Follow-ups never do, but the loom shows it.
-- A knot of one ribbon can only be split, so its follow-up is a free point for anyone who notices. Pins are never put on such a knot.
+- Pins are never put on a knot of one ribbon.
 - The look is short at Glance and at Gaze, which is the default. Study has no clock, for those who need longer.
 
 ## The rules, and how they're kept
@@ -27,9 +33,9 @@ It's written in Stet, whose pages are experimental. It has been tried only in Ch
 - The second pin has two places on the knot, one on the first pin's ribbon and one off it. They're exactly the same straight-line distance from the first, which is at least two tiles. A coin picks between them once the search is over, and it's proved that this changes the answer and not the distance. Tossing that coin is only tested.
 - A follow-up changes one junction of the knot just before it, and leaves one ribbon more for a split or one fewer for a join. That it leaves the other ribbons alone is only tested.
 
-**Proved,** for any seed (puzzle.stet, game.stet):
+**Proved,** for any seed whose search ends (puzzle.stet, game.stet):
 - A game is six knots, each with its follow-up, and counting and pins take turns.
-- Each question has just one right answer, which comes from the traced ribbons and is among its choices.
+- Each question has just one right answer, which comes from the traced ribbons and is among its choices. The choices and their order depend only on the kind of question.
 - A look, a guess or any other move is always made at its proper time, and does nothing at any other. So every game can be played to its end, and won.
 - Each question takes one guess, and there's no going back to the look. The dye and the verdict come only after the guess.
 - The marks and the score count just the right guesses, leaving out one that's still being dyed.
@@ -50,15 +56,18 @@ The compiler checks that every move goes through the diary, and that only `sessi
 - That a seed always deals the same knots. Three games are on record in seeds.txt and are played on the page, and 100 more are kept as a hash.
 - That the searches finish. They have no limit, so a test weaves every count and follow-up in every shape. Symmetry rules out some counts in some shapes, so a new shape has to pass it.
 - The clock, the dye, the keys, links, the list of scores and the loom.
+- That each look shows the whole knot and its answers, in windows down to 320 by 400.
 
 ## Other things that it does
 - Counts from 1 to 5 are equally likely. A knot with pins has 2 to 5.
 - The clock stops while the tab is hidden or another screen is up, but not for the help. Reloading or opening another game during a timed look uses it up.
-- The browser remembers the last 100 games, each by its seed and pace. Opening one again carries on with it, or shows its score. The same knots at another pace are another game.
+- The browser remembers the last 100 games, each by its seed and pace. Opening one again carries on with it, or shows its score. The first screen offers to carry on with only the latest, and a reload after a guess goes on to the next question.
 - Tabs that have the same game open keep in step. A timed look goes to the tab that started it, either tab may then answer, and a guess in one moves the others on.
 - Knots aren't saved, so a change to how they're dealt would change what old links and saved games show. seeds.tests fails if that happens to one of its games.
 - With reduced motion, the dye arrives at once. Pressing a ribbon's chip shows it alone.
-- The game needs sight. The loom's junctions are labeled, and the arrow keys move among them.
+- Enter moves on unless another control has the focus, such as a ribbon's chip.
+- The loom shows the knot in its address, and says so if that's damaged. Undo goes back through the last 200 knots that it has shown since the page was loaded.
+- The game needs sight. The loom's junctions are labeled, and the arrow keys move among them. Both go by the screen when a narrow window stands the knot on end.
 
 ## The code
 It's all in site/src.
