@@ -1,0 +1,135 @@
+// Playing knots that have been seen at another pace is allowed, but it's marked.
+import test_tabs { BrowserTab, css }
+import ./player { answer, go_on, open }
+
+with test_tabs
+
+const glance = "/?game=77&pace=glance"
+const gaze = "/?game=77&pace=gaze"
+const study = "/?game=77&pace=study"
+
+const right_answers: List<Text> = [
+  "3",
+  "Split one",
+  "Different ribbons",
+  "Split one",
+  "3",
+  "Split one",
+  "Different ribbons",
+  "Split one",
+  "5",
+  "Split one",
+  "Different ribbons",
+  "Joined two",
+]
+
+const replay_sentence = "A replay: you had already seen some of these knots at another pace."
+
+fn play_right(tab: BrowserTab, from: Int = 0, until: Int = 12) {
+  for label in right_answers[from..until] {
+    answer(tab, label)
+    go_on(tab)
+  }
+}
+
+fn challenge(tab: BrowserTab) -> List<Text> {
+  tab.click("Challenge a friend")
+  (tab.copied() else "").lines().map(line => "{line}")
+}
+
+fn expect_perfect(tab: BrowserTab, pace: Str, is_replay: Bool) {
+  mark = if is_replay { " (replay)" } else { "" }
+  expect tab.texts(css("h2")) == ["12 of 12"]
+  expect tab.is_visible(replay_sentence) == is_replay
+  expect challenge(tab)[0] == "How Many Ribbons: 12 of 12 at {pace}{mark}"
+}
+
+test "a game that was learned at Study is marked at Glance, and the Study game isn't" {
+  set_time_limit(120s)
+  tab = open(study)
+  play_right(tab)
+  tab.visit(glance)
+  play_right(tab)
+  expect_perfect(tab, "Glance", true)
+  tab.reload()
+  expect_perfect(tab, "Glance", true)
+  [_, marks, link] = challenge(tab) else panic("not three lines")
+  expect marks == "◆◆ ◆◆ ◆◆ ◆◆ ◆◆ ◆◆" and link.ends_with(glance)
+  tab.visit("/")
+  expect tab.texts(css(".lately > *")) == ["Your latest scores at Glance: 12 (replay)"]
+  tab.click("Study, no clock")
+  expect tab.texts(css(".lately > *")) == ["Your latest scores at Study: 12"]
+  tab.visit(study)
+  expect_perfect(tab, "Study", false)
+}
+
+test "neither opening a game nor playing another seed makes a replay" {
+  set_time_limit(120s)
+  tab = open(study)
+  tab.visit("/?game=78&pace=gaze")
+  for _ in 0..12 {
+    for key in ["enter", "1", "enter", "enter"] { tab.press(key) }
+  }
+
+  expect tab.count(css(".results")) == 1
+  tab.visit(glance)
+  play_right(tab)
+  expect_perfect(tab, "Glance", false)
+}
+
+test "a look at a knot that's already been answered doesn't make a replay" {
+  set_time_limit(120s)
+  tab = open(glance)
+  play_right(tab, until: 2)
+  tab.visit(study)
+  tab.click("Look")
+  tab.visit(glance)
+  play_right(tab, from: 2)
+  expect_perfect(tab, "Glance", false)
+  tab.visit(study)
+  for label in ["3", "Skip the dye", "Change one junction"] { tab.click(label) }
+
+  play_right(tab, from: 1)
+  expect_perfect(tab, "Study", true)
+}
+
+test "a look in another tab between a question and its follow-up makes a replay" {
+  set_time_limit(120s)
+  (first, following) = (open(glance), open(glance))
+  play_right(first, until: 1)
+  open(study).click("Look")
+  play_right(first, from: 1)
+  for tab in [first, following] { expect_perfect(tab, "Glance", true) }
+}
+
+test "games that were saved before replays were marked stay unmarked, and count as shown" {
+  set_time_limit(120s)
+  finished = `"guesses":[{"ribbons":3},"split","different","split",{"ribbons":3},"split",`
+    + `"different","split",{"ribbons":5},"split","different","join"],`
+    + `"has_looked":false,"final_score":12}`
+  entries = [`{"seed":77,"pace":"glance",`, `{"seed":77,"pace":"study",`].map(it => it + finished)
+  tab = open("/")
+  tab.store(:local, "ribbons-diary", `{"entries":[` + entries.join(",") + `]}`)
+  for has_replayed in [false, true] {
+    if has_replayed {
+      tab.visit(gaze)
+      play_right(tab)
+      expect_perfect(tab, "Gaze", true)
+    }
+
+    for (address, pace) in [(glance, "Glance"), (study, "Study")] {
+      tab.visit(address)
+      expect_perfect(tab, pace, false)
+    }
+  }
+}
+
+test "a replay is marked even when there's no room to save it" {
+  set_time_limit(120s)
+  tab = open(study)
+  tab.click("Look")
+  tab.visit(glance)
+  tab.set_storage_full(true)
+  play_right(tab)
+  expect_perfect(tab, "Glance", true)
+}
