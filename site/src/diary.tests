@@ -1,3 +1,5 @@
+import ./words
+
 type Tab = Int where 0 <= it < 3
 
 // `proceed` presses whatever the tab offers, so that a run gets well into a game. A tab that
@@ -68,6 +70,61 @@ test "a guess from a tab that's behind isn't given to a later question" {
   caught_up = diary.play(behind, :guess(:ribbons(2)))
   expect caught_up.guesses == ahead.guesses and caught_up.phase == :covered
   expect diary.resume(5, :glance).guesses == ahead.guesses
+}
+
+// The first three games are one seed at each pace, and the fourth is another seed.
+type Place = Int where 0 <= it < 4
+type Presses = Int where 0 <= it <= 50
+type Sitting = press(Place, is_second_tab: Bool, Presses) | reload(Place) | forget(Place)
+type Sittings = List<Sitting> where it.size <= 16
+
+fn is_marked(game: Game) -> Bool { words.challenge(game).lines()[0].ends_with(" (replay)") }
+
+fn reopened(diary: Diary, unplayed: Game) -> Game {
+  var game = copy unplayed
+  diary.catch_up(edit game)
+  game
+}
+
+// Each game is open in two tabs, and neither hears of a save until it makes a move.
+test "a game is marked just if it took a guess about a knot that another pace had shown" (
+  sittings: Sittings,
+) {
+  set_time_limit(5m)
+  var diary = Diary {}
+  unplayed = List.filled_by(4, place => diary.resume(5 + place / 3, Pace.all[place % 3]))
+  var tabs = unplayed.map(game => [game, game])
+  var knots_shown = List.filled(4, Set<Int>()), is_replay = List.filled(4, false)
+  for sitting in sittings {
+    match sitting {
+      :press(place, is_second_tab, presses) => for _ in 0..presses {
+        edit game = tabs[place][if is_second_tab { 1 } else { 0 }]
+        (move, knot, was) = (offered(game, 0), game.index / 2, copy diary)
+        game = diary.play(game, move)
+        if diary == was { continue }
+        if move == :look { knots_shown[place].add(knot) }
+        for other in 0..4 {
+          is_other_pace = other != place and other / 3 == place / 3
+          if move is :guess(_) and is_other_pace and knots_shown[other].has(knot) {
+            is_replay[place] = true
+          }
+        }
+
+        expect is_marked(game) == is_replay[place]
+      }
+      :reload(place) => tabs[place][0] = reopened(diary, unplayed[place])
+      :forget(place) => {
+        diary = Diary { entries: diary.entries.filter(entry => not entry.is_of(unplayed[place])) }
+        tabs[place] = [unplayed[place], unplayed[place]]
+        knots_shown[place] = Set()
+        is_replay[place] = false
+      }
+    }
+
+    for place in 0..4 {
+      expect is_marked(reopened(diary, unplayed[place])) == is_replay[place]
+    }
+  }
 }
 
 fn begun(seed: Seed, guesses: [Answer]) -> Entry {
