@@ -12,10 +12,17 @@ A game is six knots, from a small tablet to a carpet page. Press **Look**, and t
 It's written in Stet, whose pages are experimental. It has been tried only in Chromium.
 
 ## Questions for the owner
-- **Should a replay be marked?** The same knots at another pace are another game. So someone can learn the answers at Study, and then share a perfect score at Glance. The page could label that a replay, or allow one game for each seed.
 - **Should a knot of one ribbon have a follow-up?** It can only be split, so that's a free point in one follow-up out of ten. It could go unscored.
 - **Should the help stop the clock?** It covers the knot while the look runs on. Stopping the clock would mean covering the knot completely.
 - **Should the loom save its work, and have Redo?** The knot lasts only in the open page and in the loom's address, and what's undone is gone.
+
+## Replays
+The same knots at another pace are another game, and you may play it. It becomes a replay when it takes a guess about a knot that this browser has already shown at another pace, in any tab.
+- A knot is shown once Look has been pressed for it. Its opening question and its follow-up are both about that knot.
+- A replay's results say so, and "(replay)" follows it in its challenge and among the latest scores. It's scored like any other game.
+- It stays a replay even once the other game is forgotten. A finished game never becomes one.
+- Games that were saved before replays were marked have no mark, and their knots count as shown.
+- The page knows only the last 100 games in this browser. Knots that were seen before those, or in another browser, make no replay.
 
 ## Where the brief was open
 - A junction can change in a way that neither splits nor joins. Follow-ups never do, but the loom shows it.

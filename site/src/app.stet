@@ -15,6 +15,7 @@ const config = site.Config { base: "./" }
 
 // No handler can go round the diary's rules, to make a move or to save one.
 claim never uses Game.play except [Diary.play]
+claim never uses Game.mark_as_replay except [Diary.play]
 claim never uses Game.restore except [Diary.catch_up]
 claim never uses Game.new except [Diary.resume]
 claim never uses Storage.set except [session.play]

@@ -12,7 +12,10 @@ pub data Entry {
   guesses: List<Answer>,
   has_looked: Bool,
   final_score: Int?,
+  is_replay: Bool = false,
 }
+
+pub data Score { points: Int, is_replay: Bool }
 
 // The game that was played most recently comes first.
 pub type Diary { pub readonly entries: List<Entry> = [] }
@@ -82,6 +85,15 @@ fn Entry.is_ahead_of(self, game: Game) -> Bool {
     or (@has_looked and game.phase == :ready and @guesses.size == game.guesses.size)
 }
 
+// Whether this is the same seed at another pace, and has shown the knot that the game is on. Each
+// knot has two questions, and the first one's look shows it.
+fn Entry.gives_away(self, game: Game) -> Bool {
+  opening = game.index / 2 * 2
+  @seed == game.seed
+    and @pace != game.pace
+    and (@guesses.size > opening or (@guesses.size == opening and @has_looked))
+}
+
 // Brings a tab's game up to what's saved. Returns false if it wasn't behind.
 pub fn Diary.catch_up(self, edit game: Game) -> ignorable Bool {
   claim is_same_deal(game, old game) and is_up_to_date(self, game)
@@ -91,7 +103,7 @@ pub fn Diary.catch_up(self, edit game: Game) -> ignorable Bool {
   at = @find(game) else return false
   entry = @entries[at]
   if not entry.is_ahead_of(game) { return false }
-  game.restore(entry.guesses, entry.has_looked)
+  game.restore(entry.guesses, entry.has_looked, entry.is_replay)
   true
 }
 
@@ -140,7 +152,12 @@ pub fn Diary.play(edit self, shown: Game, move: Move) -> Game {
 
   // The move may have led to a question that another tab has looked at.
   if @catch_up(edit game) { return game }
-  if game.phase != shown.phase and move is :look | :guess(_) { @record(game) }
+  if game.phase == shown.phase or move is not :look | :guess(_) { return game }
+
+  // This comes before the save, which may push the other game out of the diary.
+  is_spoiled = move is :guess(_) and @entries.any(entry => entry.gives_away(shown))
+  if is_spoiled or (@find(game) is some(at) and @entries[at].is_replay) { game.mark_as_replay() }
+  @record(game)
   game
 }
 
@@ -165,6 +182,7 @@ fn Diary.record(edit self, game: Game) {
     guesses: game.guesses,
     has_looked: game.has_looked(),
     final_score: game.final_score(),
+    is_replay: game.is_replay,
   })
 
   @entries.truncate(most_entries)
@@ -175,6 +193,8 @@ pub fn Diary.unfinished(self) -> Entry? {
   if latest.final_score is none { latest } else { none }
 }
 
-pub fn Diary.scores(self, pace: Pace) -> List<Int> {
-  @entries.filter(entry => entry.pace == pace).filter_map(entry => entry.final_score)
+pub fn Diary.scores(self, pace: Pace) -> List<Score> {
+  @entries.filter(entry => entry.pace == pace).filter_map(entry => {
+    Score { points: try entry.final_score, is_replay: entry.is_replay }
+  })
 }

@@ -139,6 +139,43 @@ test "the hundred and first game pushes out the one that was played longest ago"
   expect diary.entries.map(entry => Int(entry.seed)) == [100, 99] + List.filled_by(98, seed => seed)
 }
 
+// Study has shown the first knot, and is the next game to be forgotten.
+fn nearly_forgotten() -> Diary {
+  others = List.filled_by(99, seed => begun(100 + seed, []))
+  Diary { entries: others + [Entry { ..begun(5, []), pace: :study }] }
+}
+
+test "a game that the look pushes out of the diary makes no replay" {
+  var diary = nearly_forgotten()
+  game = diary.play(diary.resume(5, :gaze), :look)
+  expect not diary.play(game, offered(game, 0)).is_replay
+}
+
+test "a game that the guess itself pushes out of the diary still makes a replay" {
+  var earlier = Diary {}, diary = nearly_forgotten()
+  game = earlier.play(earlier.resume(5, :gaze), :look)
+  _ = diary.play(game, offered(game, 0))
+  expect diary.entries.all(entry => entry.pace == :gaze) and diary.resume(5, :gaze).is_replay
+}
+
+test "a replay that's been forgotten is saved as one again by a tab that still has it" {
+  var earlier = Diary { entries: [begun(5, [])] }, diary = Diary {}
+  var game = earlier.resume(5, :glance)
+  for _ in 0..4 { game = earlier.play(game, offered(game, 0)) }
+
+  _ = diary.play(game, :look)
+  expect diary.resume(5, :glance).is_replay
+}
+
+test "a tab that missed a game's mark doesn't save over it" {
+  var earlier = Diary {}
+  var game = earlier.resume(5, :gaze)
+  for _ in 0..4 { game = earlier.play(game, offered(game, 0)) }
+
+  var diary = Diary { entries: [Entry { ..earlier.entries[0], is_replay: true }] }
+  expect diary.play(game, :look).is_replay and diary.resume(5, :gaze).is_replay
+}
+
 test "saved guesses that don't fit their questions are wrong, and spare ones are ignored" {
   misfit = Diary { entries: [begun(20270301, [:join, :split])] }.resume(20270301, :gaze)
   expect misfit.marks() == [false, true] and misfit.index == 2

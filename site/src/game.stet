@@ -15,7 +15,8 @@ pub Pace is Json
 pub type Phase = ready | looking | covered | dyeing | judged | over
 pub type Move = look | cover | guess(Answer) | judge | next
 
-// `index` is the question that's up, and stays on the last one when the game is over.
+// `index` is the question that's up, and stays on the last one when the game is over. A replay has
+// taken a guess about a knot that had been shown at another pace.
 pub type Game {
   pub readonly seed: Seed,
   pub readonly pace: Pace,
@@ -23,6 +24,7 @@ pub type Game {
   pub readonly index: Int = 0,
   pub readonly phase: Phase = :ready,
   pub readonly guesses: List<Answer> = [],
+  pub readonly is_replay: Bool = false,
 }
   claim is_whole_game(@puzzles)
   claim 0 <= @index < @puzzles.size
@@ -96,8 +98,11 @@ pub fn Game.play(edit self, move: Move) {
 // Whether the look for the next guess has been started.
 pub fn Game.has_looked(self) -> Bool { @phase is :looking | :covered }
 
+pub fn Game.mark_as_replay(edit self) { @is_replay = true }
+
 // Puts the game where it was left elsewhere. A timed look that was started counts as used up.
-pub fn Game.restore(edit self, guesses: [Answer], has_looked: Bool) {
+pub fn Game.restore(edit self, guesses: [Answer], has_looked: Bool, is_replay: Bool) {
+  @is_replay = is_replay
   @guesses = guesses[..min(guesses.size, @puzzles.size)]
   @index = min(guesses.size, @puzzles.size - 1)
   @phase = restored_phase(guesses.size >= @puzzles.size, has_looked, @pace)

@@ -16,6 +16,9 @@ pub view Results(game: Game) {
     <hgroup tabindex="-1" autofocus>
       <h2>"{game.score()} of {@marks.size}"</h2>
       <p>{words.rating(game.score())}</p>
+      if game.is_replay {
+        <p><strong>"A replay: you had already seen some of these knots at another pace."</strong></p>
+      }
     </hgroup>
     <ol class="sampler">
       for index in 0..@marks.size by 2 {

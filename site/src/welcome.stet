@@ -8,6 +8,7 @@ import ./game { Pace }
 import ./picture { Picture }
 import ./session
 import ./showing
+import ./words
 
 const border_seed = 12
 
@@ -49,7 +50,7 @@ view Lately(pace: Pace) {
   <p class="lately">
     if not scores.is_empty() {
       <span>
-        "Your latest scores at {pace.title}: {scores[..min(scores.size, 5)].map(score => "{score}").join(", ")}"
+        "Your latest scores at {pace.title}: {scores[..min(scores.size, 5)].map(words.score).join(", ")}"
       </span>
     }
     if session.history.unfinished() is some(entry) {

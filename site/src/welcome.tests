@@ -30,17 +30,18 @@ test "the same knots at another pace are another game, and opening it ends the f
   expect tab.is_visible("1 right") and tab.is_visible("Time’s up. What’s your best guess?")
 }
 
-test "the five latest scores are listed, with the newest first" {
+test "the five latest scores are listed, with the newest first and each replay marked" {
   entries = List.filled_by(7, seed => Entry {
     seed,
     pace: :gaze,
     guesses: [],
     has_looked: false,
     final_score: if seed == 1 { none } else { some(seed + 3) },
+    is_replay: seed == 3,
   })
 
   tab = player.open("/")
   tab.store(:local, "ribbons-diary", `{"entries":` + json.encode(entries) + `}`)
   tab.reload()
-  expect tab.texts(css(".lately > *")) == ["Your latest scores at Gaze: 3, 5, 6, 7, 8"]
+  expect tab.texts(css(".lately > *")) == ["Your latest scores at Gaze: 3, 5, 6 (replay), 7, 8"]
 }

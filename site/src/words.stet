@@ -1,4 +1,5 @@
 // What the game says.
+import ./diary { Score }
 import ./game { Game }
 import ./puzzle { Answer, Puzzle }
 
@@ -69,6 +70,12 @@ pub table rating(score: Int) -> Str {
   else    => "The knots won this time. Look for small loops first."
 }
 
+fn replay_mark(is_replay: Bool) -> Str {
+  if is_replay { " (replay)" } else { "" }
+}
+
+pub fn score(scored: Score) -> Text { "{scored.points}{replay_mark(scored.is_replay)}" }
+
 // A result to send to a friend, which gives no answer away.
 pub fn challenge(game: Game) -> Text {
   var marks = ""
@@ -77,5 +84,6 @@ pub fn challenge(game: Game) -> Text {
     marks.add(if is_right { "◆" } else { "◇" })
   }
 
-  "How Many Ribbons: {game.score()} of {game.puzzles.size} at {game.pace.title}\n{marks}\n"
+  result_words = "{game.score()} of {game.puzzles.size} at {game.pace.title}"
+  "How Many Ribbons: {result_words}{replay_mark(game.is_replay)}\n{marks}\n"
 }
