@@ -51,9 +51,10 @@ The same knots at another pace are another game, and you may play it. It becomes
 - Each look and guess goes into the diary as it's made, and the last guess brings the true score.
 - No saved guess is changed and no look is given back, until the game drops out of the last 100.
 - A question that the diary shows as guessed takes no other guess, and one that it shows as looked at gets no other timed look.
-- A game that's opened afresh has just its saved guesses.
+- A game that's opened afresh has just its saved guesses, and their mark.
+- A guess makes a replay just when the diary shows a look at that knot at another pace, and nothing else makes one. A replay stays one while it's remembered, and a finished game never becomes one.
 
-The compiler checks that every move goes through the diary, and that only `session.play` saves (app.stet). That this hands the diary to the browser and back is only tested. The rules hold only of what the browser keeps: it may be full, cleared or killed, and if two tabs save within a few milliseconds, it may lose one.
+The compiler checks that every move and mark goes through the diary, and that only `session.play` saves (app.stet). That this hands the diary to the browser and back is only tested. The rules hold only of what the browser keeps: it may be full, cleared or killed, and if two tabs save within a few milliseconds, it may lose one.
 
 **Only tested:**
 - The drawing. Tests read the SVG paths back through eight whole games, and for random breaks in every shape. They check that the paths close, alternate and have every segment once, and they answer every question from them.
@@ -62,6 +63,7 @@ The compiler checks that every move goes through the diary, and that only `sessi
 - That the coin is fair, so that no cutoff on the pins' distance does much better than chance in any of the three shapes that have pins.
 - That a seed always deals the same knots. Three games are on record in seeds.txt and are played on the page, and 100 more are kept as a hash.
 - That the searches finish. They have no limit, so a test weaves every count and follow-up in every shape. Symmetry rules out some counts in some shapes, so a new shape has to pass it.
+- That a replay's mark appears in its results, its challenge and the list of scores.
 - The clock, the dye, the keys, links, the list of scores and the loom.
 - That each look shows the whole knot and its answers, in windows down to 320 by 400.
 

@@ -19,7 +19,9 @@ pub data Score { points: Int, is_replay: Bool }
 
 // The game that was played most recently comes first.
 pub type Diary { pub readonly entries: List<Entry> = [] }
-  claim every method { keeps_progress(old self, self) }
+  claim every method {
+    keeps_progress(old self, self) and keeps_marks(old self, self)
+  }
 
 pub Entry is Json
 pub Diary is Json
@@ -55,6 +57,27 @@ spec fn keeps_progress(was: Diary, now: Diary) -> Bool {
   }
 }
 
+// A replay stays one for as long as it's remembered, and a finished game never becomes one.
+spec fn keeps_marks(was: Diary, now: Diary) -> Bool {
+  every seed: Seed {
+    every pace: Pace {
+      (before, after) = (saved(was, seed, pace), saved(now, seed, pace))
+      is_settled = before.is_replay or before.guesses.size >= 12
+      if is_settled and position(now, seed, pace) is not none {
+        after.is_replay == before.is_replay
+      }
+    }
+  }
+}
+
+// Look has been pressed for the game's knot at another pace. Questions come two to a knot.
+spec fn was_shown_at_another_pace(diary: Diary, game: Game) -> Bool {
+  any entry in diary.entries {
+    knots_shown = (looks_used(entry) + 1) / 2
+    entry.seed == game.seed and entry.pace != game.pace and game.index / 2 < knots_shown
+  }
+}
+
 // The game has the saved guess for each of its questions, and doesn't offer a look that's been
 // used.
 spec fn is_up_to_date(diary: Diary, game: Game) -> Bool {
@@ -63,10 +86,12 @@ spec fn is_up_to_date(diary: Diary, game: Game) -> Bool {
     and (game.phase != :ready or looks_used(entry) <= game.index)
 }
 
-// The game has just the saved guesses. It offers the next look if that's unused, and no clock runs.
+// The game has just the saved guesses, and their mark. It offers the next look if that's unused,
+// and no clock runs.
 spec fn is_as_saved(diary: Diary, game: Game) -> Bool {
   entry = saved(diary, game.seed, game.pace)
-  game.guesses == entry.guesses[..min(entry.guesses.size, 12)] and match game.phase {
+  has_mark = game.is_replay == entry.is_replay or (entry.guesses.is_empty() and not game.is_replay)
+  game.guesses == entry.guesses[..min(entry.guesses.size, 12)] and has_mark and match game.phase {
     :ready => not entry.has_looked
     :looking => entry.has_looked and game.pace == :study
     :covered => entry.has_looked and game.pace != :study
@@ -129,6 +154,14 @@ pub fn Diary.play(edit self, shown: Game, move: Move) -> Game {
     identical(self, old self)
   }
 
+  // A guess about a knot that another pace has shown makes a replay, and nothing else does.
+  claim if is_allowed and move is :look | :guess(_) {
+    is_spoiled = move is :guess(_) and was_shown_at_another_pace(old self, shown)
+    result.is_replay == (shown.is_replay or before.is_replay or is_spoiled)
+  } else {
+    result.is_replay == shown.is_replay or is_as_saved(self, result)
+  }
+
   // Every other game that's kept stays as it was.
   claim every at in 1..@entries.size { (old @entries).has(@entries[at]) }
 
@@ -167,12 +200,15 @@ spec fn is_latest(diary: Diary, game: Game) -> Bool {
     and entry.guesses == game.guesses
     and looks_used(entry) == game.index + 1
     and entry.final_score == game.final_score()
+    and entry.is_replay == game.is_replay
 }
 
 fn Diary.record(edit self, game: Game) {
   proved require game.guesses.starts_with(saved(self, game.seed, game.pace).guesses)
   proved require game.phase != :ready
     and looks_used(saved(self, game.seed, game.pace)) <= game.index + 1
+  proved require saved(self, game.seed, game.pace).guesses.size < 12
+  proved require game.is_replay or not saved(self, game.seed, game.pace).is_replay
   claim is_latest(self, game)
 
   if @find(game) is some(at) { @entries.remove(at) }
@@ -186,6 +222,20 @@ fn Diary.record(edit self, game: Game) {
   })
 
   @entries.truncate(most_entries)
+}
+
+// Only the prover uses this. Nobody can look at a knot at one pace, and then guess at it or an
+// earlier one at another, and have that pass for a first try.
+pub fn peek_and_guess(edit diary: Diary, peeking: Game, scoring: Game, answer: Answer) -> Game {
+  proved require peeking.seed == scoring.seed and peeking.pace != scoring.pace
+  proved require peeking.phase == :ready and is_up_to_date(diary, peeking)
+  proved require scoring.index / 2 <= peeking.index / 2 and scoring.phase != :dyeing
+  claim if result.phase == :dyeing {
+    result.is_replay and saved(diary, scoring.seed, scoring.pace).is_replay
+  }
+
+  _ = diary.play(peeking, :look)
+  diary.play(scoring, :guess(answer))
 }
 
 pub fn Diary.unfinished(self) -> Entry? {

@@ -39,7 +39,7 @@ pub spec fn is_same_deal(a: Game, b: Game) -> Bool {
 
 pub fn Game.new(seed: Seed, pace: Pace) -> Game {
   claim result.seed == seed and result.pace == pace and identical(result.puzzles, deal(seed))
-  claim result.index == 0 and result.phase == :ready
+  claim result.index == 0 and result.phase == :ready and not result.is_replay
 
   Game { seed, pace, puzzles: deal(seed) }
 }
@@ -71,7 +71,7 @@ pub spec fn leads_to(before: Game, move: Move, after: Game) -> Bool {
 }
 
 pub fn Game.play(edit self, move: Move) {
-  claim leads_to(old self, move, self)
+  claim leads_to(old self, move, self) and @is_replay == old @is_replay
   claim every i, guess in old @guesses { @guesses.get(i) == guess }
 
   // There's no second look at a knot.

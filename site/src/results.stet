@@ -17,7 +17,9 @@ pub view Results(game: Game) {
       <h2>"{game.score()} of {@marks.size}"</h2>
       <p>{words.rating(game.score())}</p>
       if game.is_replay {
-        <p><strong>"A replay: you had already seen some of these knots at another pace."</strong></p>
+        <p>
+          <strong>"A replay: you had already seen some of these knots at another pace."</strong>
+        </p>
       }
     </hgroup>
     <ol class="sampler">
