@@ -1,0 +1,78 @@
+import test_tabs { BrowserTab, css, wait }
+import ./player { answer, go_on, open }
+
+with test_tabs
+
+const times_up = "Time’s up. What’s your best guess?"
+
+// The help's own pictures are outside `main`.
+fn ribbons_drawn(tab: BrowserTab) -> Int { tab.count(css("main .trail")) }
+
+type Exit = button | escape | backdrop
+
+fn close_help(tab: BrowserTab, exit: Exit) {
+  match exit {
+    :button => tab.click("Got it")
+    :escape => tab.press("escape")
+    :backdrop => {
+      tab.point_at(css("dialog"), -5.0, -5.0)
+      tab.pointer_down()
+      tab.pointer_up()
+    }
+  }
+
+  expect tab.count(css("dialog")) == 0
+}
+
+test "the help stops the clock and hides the knot, however it's closed" {
+  set_time_limit(120s)
+  tab = open("/?game=77&pace=gaze")
+  tab.click("Look")
+  wait(3500ms)
+  tab.click("How it works")
+  expect ribbons_drawn(tab) == 0
+  wait(20s)
+  expect ribbons_drawn(tab) == 0
+  close_help(tab, each(Exit.button, Exit.escape, Exit.backdrop))
+  expect ribbons_drawn(tab) == 3 and tab.texts(css(".fuse")) == ["5 s"]
+  wait(4s)
+  expect ribbons_drawn(tab) == 3
+  wait(1s)
+  expect ribbons_drawn(tab) == 0 and tab.is_visible(times_up)
+}
+
+test "the help hides a follow-up's peephole and close-ups too" {
+  tab = open("/?game=77&pace=gaze")
+  answer(tab, "3")
+  go_on(tab)
+  tab.click("Look")
+  expect ribbons_drawn(tab) == 14
+  tab.click("How it works")
+  expect ribbons_drawn(tab) == 0
+  tab.click("Got it")
+  expect ribbons_drawn(tab) == 14
+}
+
+test "a reload with the help open still uses the look up" {
+  tab = open("/?game=77&pace=glance")
+  tab.click("Look")
+  tab.click("How it works")
+  tab.reload()
+  expect ribbons_drawn(tab) == 0 and tab.is_visible(times_up)
+}
+
+test "the help doesn't bring back a look that has run out" {
+  tab = open("/?game=77&pace=gaze")
+  tab.click("Look")
+  wait(9s)
+  tab.click("How it works")
+  tab.click("Got it")
+  expect ribbons_drawn(tab) == 0 and tab.is_visible(times_up)
+}
+
+test "the help leaves a look with no clock as it is" {
+  tab = open("/?game=77&pace=study")
+  tab.click("Look")
+  tab.click("How it works")
+  expect ribbons_drawn(tab) == 3
+}
