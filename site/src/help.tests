@@ -76,3 +76,81 @@ test "the help leaves a look with no clock as it is" {
   tab.click("How it works")
   expect ribbons_drawn(tab) == 3
 }
+
+type Interruption = help(is_escaped: Bool) | loom | loom_behind_help
+
+// Most of these are shorter than a frame, and twelve of them fit in the shortest look.
+type Glimpse = Int where 0 <= it <= 160
+type Glimpses = List<(Glimpse, Interruption)> where it.size <= 12
+
+const frame = 100ms
+
+fn stay_away(tab: BrowserTab) {
+  expect tab.count(css(".play .trail")) == 0
+  wait(1230ms)
+  expect tab.count(css(".play .trail")) == 0
+}
+
+fn interrupt(tab: BrowserTab, interruption: Interruption) {
+  match interruption {
+    :help(is_escaped) => {
+      tab.click("How it works")
+      stay_away(tab)
+      close_help(tab, if is_escaped { :escape } else { :button })
+    }
+    :loom => {
+      tab.click("Loom")
+      stay_away(tab)
+      tab.back()
+    }
+    :loom_behind_help => {
+      for label in ["Loom", "How it works"] { tab.click(label) }
+
+      tab.back()
+      stay_away(tab)
+      close_help(tab, :button)
+    }
+  }
+}
+
+test "however a look is interrupted, the knot shows for its allotted time, to within a frame" (
+  is_gaze: Bool,
+  is_follow_up: Bool,
+  glimpses: Glimpses,
+) {
+  set_time_limit(5m)
+  tab = open("/?game=77&pace={if is_gaze { "gaze" } else { "glance" }}")
+  if is_follow_up {
+    answer(tab, "3")
+    go_on(tab)
+  }
+
+  var left = if is_gaze { 8s } else { 4s }
+  tab.click("Look")
+  whole = ribbons_drawn(tab)
+  for (ms, interruption) in glimpses {
+    wait(Duration.from_ms(ms))
+    left -= Duration.from_ms(ms)
+    interrupt(tab, interruption)
+    expect ribbons_drawn(tab) == whole
+  }
+
+  wait(left - 1ms)
+  expect ribbons_drawn(tab) == whole and not tab.is_visible(times_up)
+  wait(frame + 1ms)
+  expect tab.count(css(".easel .trail")) == 0 and tab.is_visible(times_up)
+}
+
+test "opening the help between one frame and the next wins no time" {
+  set_time_limit(120s)
+  tab = open("/?game=77&pace=glance")
+  tab.click("Look")
+  var glimpses = 0
+  while ribbons_drawn(tab) > 0 and glimpses < 60 {
+    wait(80ms)
+    glimpses += 1
+    interrupt(tab, :help(true))
+  }
+
+  expect glimpses == 50 and tab.is_visible(times_up)
+}
