@@ -13,7 +13,6 @@ It's written in Stet, whose pages are experimental. It has been tried only in Ch
 
 ## Questions for the owner
 - **Should a knot of one ribbon have a follow-up?** It can only be split, so that's a free point in one follow-up out of ten. It could go unscored.
-- **Should the help stop the clock?** It covers the knot while the look runs on. Stopping the clock would mean covering the knot completely.
 - **Should the loom save its work, and have Redo?** The knot lasts only in the open page and in the loom's address, and what's undone is gone.
 
 ## Replays
@@ -64,12 +63,13 @@ The compiler checks that every move and mark goes through the diary, and that on
 - That a seed always deals the same knots. Three games are on record in seeds.txt and are played on the page, and 100 more are kept as a hash.
 - That the searches finish. They have no limit, so a test weaves every count and follow-up in every shape. Symmetry rules out some counts in some shapes, so a new shape has to pass it.
 - That a replay's mark appears in its results, its challenge and the list of scores.
+- That a timed look shows the knot for its allotted time in all, to within a frame, however often the help or another screen interrupts it.
 - The clock, the dye, the keys, links, the list of scores and the loom.
 - That each look shows the whole knot and its answers, in windows down to 320 by 400.
 
 ## Other things that it does
 - Counts from 1 to 5 are equally likely. A knot with pins has 2 to 5.
-- The clock stops while the tab is hidden or another screen is up, but not for the help. Reloading or opening another game during a timed look uses it up.
+- The clock stops while the tab is hidden, another screen is up or the help is open. During a timed look the help also covers the knot and its close-ups, and closing it brings them back with the time that was left. Reloading or opening another game during a timed look uses it up.
 - The browser remembers the last 100 games, each by its seed and pace. Opening one again carries on with it, or shows its score. The first screen offers to carry on with only the latest, and a reload after a guess goes on to the next question.
 - Tabs that have the same game open keep in step. A timed look goes to the tab that started it, either tab may then answer, and a guess in one moves the others on.
 - Knots aren't saved, so a change to how they're dealt would change what old links and saved games show. seeds.tests fails if that happens to one of its games.

@@ -35,8 +35,6 @@ view Page() {
 }
 
 view Masthead() {
-  var shows_help = false
-
   <header>
     <a class="home" href="./" aria-label="How Many Ribbons">
       <img src="icon.svg" alt=""/><span class="wide-only">"How Many Ribbons"</span>
@@ -48,10 +46,10 @@ view Masthead() {
       } else {
         <a href="?loom=">"Loom"</a>
       }
-      <button class="plain" on.click={@shows_help = true}>"How it works"</button>
+      <button class="plain" on.click={session.set_shows_help(true)}>"How it works"</button>
     </nav>
   </header>
-  if @shows_help { <Help on.close={@shows_help = false}/> }
+  if session.shows_help { <Help on.close={session.set_shows_help(false)}/> }
 }
 
 view GameScreen(seed: Seed, pace: Pace) {

@@ -1,5 +1,5 @@
 // A hidden tab gets no frames, so a longer gap than this is taken as a pause.
-const longest_frame_ms = 250.0
+pub const longest_frame_ms = 250.0
 
 // Calls `show` on each frame with the time so far, until `total_ms` have passed.
 pub fn animate(total_ms: F64, show: fn(F64)) {

@@ -14,7 +14,7 @@ pub view Play(game: Game) {
     <Progress game={game}/>
     <Stage game={game} key={(game.seed, game.pace, game.index)}/>
     <div class="prompt">
-      if @puzzle.question is :change(junction, before) {
+      if @puzzle.question is :change(junction, before) and not session.is_paused {
         <div class="close-ups">
           <CloseUp knot={before} junction={junction} caption="Before"/>
           <CloseUp knot={@puzzle.knot} junction={junction} caption="After"/>

@@ -11,6 +11,12 @@ pub var current: Game? = none
 // How long the knot that's up has been looked at.
 pub var looked_ms = 0.0
 
+pub var shows_help = false
+
+// The help stops a timed look's clock, so none of the knot may be drawn meanwhile.
+pub live is_paused =
+  @shows_help and @current is some(game) and game.phase == :looking and game.pace != :study
+
 pub fn open(seed: Seed, pace: Pace) {
   if @current is some(game) and game.seed == seed and game.pace == pace { return }
   @current = @history.resume(seed, pace)
@@ -27,4 +33,6 @@ fn follow_other_tabs() {
   if @history.catch_up(edit game) { @current = game }
 }
 
-pub fn set_looked_ms(ms: F64) { @looked_ms = ms }
+pub fn add_looked_ms(ms: F64) { @looked_ms += ms }
+
+pub fn set_shows_help(shows: Bool) { @shows_help = shows }

@@ -14,7 +14,8 @@ pub view Stage(game: Game) {
   var dyed_ms = 0.0
   var singled_out: Int? = none
   live puzzle = game.puzzles[game.index]
-  live is_covered = game.phase is :ready | :covered
+  live drawn_phase = if session.is_paused { Phase.covered } else { game.phase }
+  live is_covered = @drawn_phase is :ready | :covered
   live strands = if @is_covered { [] } else { showing.strands(game.puzzles, game.index) }
   live dyed = if game.phase == :judged {
     dye.finished(@strands)
@@ -42,7 +43,7 @@ pub view Stage(game: Game) {
     >
       if @is_covered { <Cloth shape={@puzzle.shape}/> }
       if game.phase == :judged { <Breaks weave={@puzzle.knot.weave}/> }
-      <Pointers puzzle={@puzzle} phase={game.phase}/>
+      <Pointers puzzle={@puzzle} phase={@drawn_phase}/>
     </Picture>
   </div>
   <div class="gauge">
@@ -82,13 +83,29 @@ view Pointers(puzzle: Puzzle, phase: Phase) {
 }
 
 view Fuse(seconds: Int) {
+  var counted_until = Clock.monotonic()
   live total_ms = F64(seconds) * 1000.0
-  live left_ms = @total_ms - session.looked_ms
+  live left_ms = max(@total_ms - session.looked_ms, 0.0)
 
   // The time that's been used is kept by the session, so leaving the screen wins none of it back.
+  fn count_time() {
+    now = Clock.monotonic()
+    session.add_looked_ms(min(F64((now - @counted_until).ms()), frames.longest_frame_ms))
+    @counted_until = now
+  }
+
+  // The clock runs from when the knot is drawn until it goes, even if that's between two frames.
   task burn {
-    used_ms = session.looked_ms
-    await frames.animate(@left_ms, ms => session.set_looked_ms(used_ms + ms))
+    run while not session.is_paused
+
+    await next_draw()
+    @counted_until = Clock.monotonic()
+    on_exit(() => count_time())
+    while @left_ms > 0.0 {
+      _ = await Window.next_frame()
+      count_time()
+    }
+
     session.play(:cover)
   }
 
