@@ -1,3 +1,4 @@
+import random
 import test_tabs { BrowserTab, css, wait }
 import ./player { answer, go_on, open }
 
@@ -79,10 +80,7 @@ test "the help leaves a look with no clock as it is" {
 
 type Interruption = help(is_escaped: Bool) | loom | loom_behind_help
 
-// Most of these are shorter than a frame, and twelve of them fit in the shortest look.
-type Glimpse = Int where 0 <= it <= 160
-type Glimpses = List<(Glimpse, Interruption)> where it.size <= 12
-
+const interruptions: List<Interruption> = [:help(false), :help(true), :loom, :loom_behind_help]
 const frame = 100ms
 
 fn stay_away(tab: BrowserTab) {
@@ -113,12 +111,10 @@ fn interrupt(tab: BrowserTab, interruption: Interruption) {
   }
 }
 
-test "however a look is interrupted, the knot shows for its allotted time, to within a frame" (
-  is_gaze: Bool,
-  is_follow_up: Bool,
-  glimpses: Glimpses,
-) {
+test "however a look is interrupted, the knot shows for its allotted time, to within a frame" {
   set_time_limit(5m)
+  (is_gaze, is_follow_up, count) = (each(false, true), each(false, true), each(0, 1, 5, 24))
+  var rng = random.new(if is_gaze { count } else { 100 + count })
   tab = open("/?game=77&pace={if is_gaze { "gaze" } else { "glance" }}")
   if is_follow_up {
     answer(tab, "3")
@@ -128,10 +124,12 @@ test "however a look is interrupted, the knot shows for its allotted time, to wi
   var left = if is_gaze { 8s } else { 4s }
   tab.click("Look")
   whole = ribbons_drawn(tab)
-  for (ms, interruption) in glimpses {
-    wait(Duration.from_ms(ms))
-    left -= Duration.from_ms(ms)
-    interrupt(tab, interruption)
+  for _ in 0..count {
+    // Most of these are shorter than a frame, and they all fit in the shortest look.
+    glimpse = Duration.from_ms(rng.below(160))
+    wait(glimpse)
+    left -= glimpse
+    interrupt(tab, interruptions[rng.below(interruptions.size)])
     expect ribbons_drawn(tab) == whole
   }
 
