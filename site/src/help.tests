@@ -152,3 +152,15 @@ test "opening the help between one frame and the next wins no time" {
 
   expect glimpses == 50 and tab.is_visible(times_up)
 }
+
+test "the help says that a change can reroute a ribbon, as its third picture does" {
+  tab = open("/")
+  tab.click("How it works")
+  expect tab.texts(css("dialog b")) == ["1 ribbon", "2 ribbons", "1 ribbon"]
+  for phrase in [
+    "some changes only reroute it without splitting it, as in the third picture",
+    "The game never asks about those.",
+  ] {
+    expect tab.has_text(css("dialog"), phrase)
+  }
+}
