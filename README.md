@@ -24,7 +24,7 @@ The same knots at another pace are another game, and you may play it. It becomes
 - The page knows only the last 100 games in this browser. Knots that were seen before those, or in another browser, make no replay.
 
 ## Where the brief was open
-- A junction can change in a way that neither splits nor joins. Follow-ups never do, but the loom shows it.
+- A junction can change in a way that neither splits nor joins. Follow-ups never do, but the help and the loom show it.
 - Pins are never put on a knot of one ribbon.
 - The look is short at Glance and at Gaze, which is the default. Study has no clock, for those who need longer.
 

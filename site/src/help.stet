@@ -26,8 +26,10 @@ pub view Help(on.close) {
       "How far apart the pins are won’t help you."
     </p>
     <p>
-      "Then one junction changes. If its two strands were one color, the change splits that ribbon. "
-      "If they were two, it joins them. So remember where the dye went."
+      "Then one junction changes. If its strands were two colors, the change joins them. "
+      "If they were one, it splits that ribbon, though some changes only reroute it without "
+      "splitting it, as in the third picture. The game never asks about those. "
+      "So remember where the dye went."
     </p>
     <p class="muted">
       <kbd>"Enter"</kbd>
