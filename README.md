@@ -11,10 +11,6 @@ A game is six knots, from a small tablet to a carpet page. Press **Look**, and t
 
 It's written in Stet, whose pages are experimental. It has been tried only in Chromium.
 
-## Questions for the owner
-- **Should a knot of one ribbon have a follow-up?** It can only be split, so that's a free point in one follow-up out of ten. It could go unscored.
-- **Should the loom save its work, and have Redo?** The knot lasts only in the open page and in the loom's address, and what's undone is gone.
-
 ## Replays
 The same knots at another pace are another game, and you may play it. It becomes a replay when it takes a guess about a knot that this browser has already shown at another pace, in any tab.
 - A knot is shown once Look has been pressed for it. Its opening question and its follow-up are both about that knot.
@@ -25,7 +21,7 @@ The same knots at another pace are another game, and you may play it. It becomes
 
 ## Where the brief was open
 - A junction can change in a way that neither splits nor joins. Follow-ups never do, but the help and the loom show it.
-- Pins are never put on a knot of one ribbon.
+- Pins are never put on a knot of one ribbon. It has its follow-up, which can only be a split and is scored, so every game is out of 12.
 - The look is short at Glance and at Gaze, which is the default. Study has no clock, for those who need longer.
 
 ## The rules, and how they're kept
@@ -64,18 +60,19 @@ The compiler checks that every move and mark goes through the diary, and that on
 - That the searches finish. They have no limit, so a test weaves every count and follow-up in every shape. Symmetry rules out some counts in some shapes, so a new shape has to pass it.
 - That a replay's mark appears in its results, its challenge and the list of scores.
 - That a timed look shows the knot for its allotted time in all, to within a frame, however often the help or another screen interrupts it.
+- That the help's words agree with what changing a junction does.
 - The clock, the dye, the keys, links, the list of scores and the loom.
 - That each look shows the whole knot and its answers, in windows down to 320 by 400.
 
 ## Other things that it does
-- Counts from 1 to 5 are equally likely. A knot with pins has 2 to 5.
+- Counts from 1 to 5 are equally likely. A knot with pins has 2 to 5. A follow-up that turns a break into a crossing leans toward a join, and that stays so that every seed keeps its knots.
 - The clock stops while the tab is hidden, another screen is up or the help is open. During a timed look the help also covers the knot and its close-ups, and closing it brings them back with the time that was left. Reloading or opening another game during a timed look uses it up.
 - The browser remembers the last 100 games, each by its seed and pace. Opening one again carries on with it, or shows its score. The first screen offers to carry on with only the latest, and a reload after a guess goes on to the next question.
 - Tabs that have the same game open keep in step. A timed look goes to the tab that started it, either tab may then answer, and a guess in one moves the others on.
 - Knots aren't saved, so a change to how they're dealt would change what old links and saved games show. seeds.tests fails if that happens to one of its games.
 - With reduced motion, the dye arrives at once. Pressing a ribbon's chip shows it alone.
 - Enter moves on unless another control has the focus, such as a ribbon's chip.
-- The loom shows the knot in its address, and says so if that's damaged. Undo goes back through the last 200 knots that it has shown since the page was loaded.
+- The loom shows the knot in its address, and says so if that's damaged. Undo goes back through the last 200 knots that it has shown since the page was loaded. It saves nothing and has no Redo, so its knot lasts only in the open page and in that address.
 - The game needs sight. The loom's junctions are labeled, and the arrow keys move among them. Both go by the screen when a narrow window stands the knot on end.
 
 ## The code
