@@ -59,7 +59,7 @@ The compiler checks that every move and mark goes through the diary, and that on
 - That a seed always deals the same knots. Three games are on record in seeds.txt and are played on the page, and 100 more are kept as a hash.
 - That the searches finish. They have no limit, so a test weaves every count and follow-up in every shape. Symmetry rules out some counts in some shapes, so a new shape has to pass it.
 - That a replay's mark appears in its results, its challenge and the list of scores.
-- That a timed look shows the knot for its allotted time in all, to within a frame, however often the help or another screen interrupts it.
+- That a timed look shows the knot for its allotted time in all, to within a frame, however often the help or another screen interrupts it. The tests' clock is simulated, and drawing takes no time on it.
 - That the help's words agree with what changing a junction does.
 - The clock, the dye, the keys, links, the list of scores and the loom.
 - That each look shows the whole knot and its answers, in windows down to 320 by 400.

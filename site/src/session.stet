@@ -9,7 +9,7 @@ pub live history = @saved.value
 pub var current: Game? = none
 
 // How long the knot that's up has been looked at.
-pub var looked_ms = 0.0
+pub var looked = 0s
 
 pub var shows_help = false
 
@@ -24,7 +24,7 @@ pub fn open(seed: Seed, pace: Pace) {
 
 pub fn play(move: Move) {
   game = @current else return
-  if game.phase == :ready { @looked_ms = 0.0 }
+  if game.phase == :ready { @looked = 0s }
   @current = @saved.change(it => it.play(game, move))
 }
 
@@ -33,6 +33,6 @@ fn follow_other_tabs() {
   if @history.catch_up(edit game) { @current = game }
 }
 
-pub fn add_looked_ms(ms: F64) { @looked_ms += ms }
+pub fn add_looked(time: Duration) { @looked += time }
 
 pub fn set_shows_help(shows: Bool) { @shows_help = shows }

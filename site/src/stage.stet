@@ -84,13 +84,13 @@ view Pointers(puzzle: Puzzle, phase: Phase) {
 
 view Fuse(seconds: Int) {
   var counted_until = Clock.monotonic()
-  live total_ms = F64(seconds) * 1000.0
-  live left_ms = max(@total_ms - session.looked_ms, 0.0)
+  live left = max(seconds * 1s - session.looked, 0s)
+  live seconds_left = @left.float_seconds()
 
   // The time that's been used is kept by the session, so leaving the screen wins none of it back.
   fn count_time() {
     now = Clock.monotonic()
-    session.add_looked_ms(min(F64((now - @counted_until).ms()), frames.longest_frame_ms))
+    session.add_looked(min(now - @counted_until, frames.longest_frame))
     @counted_until = now
   }
 
@@ -101,7 +101,7 @@ view Fuse(seconds: Int) {
     await next_draw()
     @counted_until = Clock.monotonic()
     on_exit(() => count_time())
-    while @left_ms > 0.0 {
+    while @left > 0s {
       _ = await Window.next_frame()
       count_time()
     }
@@ -110,7 +110,7 @@ view Fuse(seconds: Int) {
   }
 
   <div class="fuse" role="timer">
-    <div class="track"><div class="thread" style.scale="{@left_ms / @total_ms} 1"></div></div>
-    <span>"{(@left_ms / 1000.0).ceil().to_fixed(0)} s"</span>
+    <div class="track"><div class="thread" style.scale="{@seconds_left / F64(seconds)} 1"></div></div>
+    <span>"{@seconds_left.ceil().to_fixed(0)} s"</span>
   </div>
 }
