@@ -110,7 +110,9 @@ view Fuse(seconds: Int) {
   }
 
   <div class="fuse" role="timer">
-    <div class="track"><div class="thread" style.scale="{@seconds_left / F64(seconds)} 1"></div></div>
+    <div class="track">
+      <div class="thread" style.scale="{@seconds_left / F64(seconds)} 1"></div>
+    </div>
     <span>"{@seconds_left.ceil().to_fixed(0)} s"</span>
   </div>
 }
