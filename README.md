@@ -11,10 +11,21 @@ A game is six knots, from a small tablet to a carpet page. Press **Look**, and t
 
 It's written in Stet, whose pages are experimental. It has been tried only in Chromium.
 
+## The climb
+A climb goes on for as long as your eye holds out. The first screen offers today's and a fresh one, and its address is like `?climb=77&pace=gaze`. A number always deals the same climb, which is unrelated to the game with that number.
+- There are 21 knots, three each of Tablet, Band, Cross, Panel, Border, Carpet page and Frontispiece. Counting and pins take turns, and each knot has its follow-up, which makes 42 questions.
+- No knot comes twice, not even as another knot's follow-up.
+- At Glance, a shape's second knot gets 4, 4, 6, 7, 8, 10 and 11 seconds, in that order. Its first gets a second more and its third a second less, and a follow-up gets the same as its knot. Gaze doubles these, and Study has no clock. The times on the first screen's pace buttons are a game's.
+- You start with three lives, and each wrong guess costs one. Getting all six questions on one shape right gives one back, up to three. Lives change with the verdict, and follow from the guesses alone.
+- The climb is finished by the guess that loses the last life, or by the 42nd, and then takes no more looks or guesses. You've reached the top if a life is left.
+- Your best at a pace is the highest score of a finished climb that wasn't a replay, even if that's 0. It never falls, and it lasts after the climb is forgotten.
+- A climb counts among the last 100 games, but isn't listed in the latest scores. Looks, dye, keys, the help, reloads, tabs and replays work as in a game.
+
 ## Replays
 The same knots at another pace are another game, and you may play it. It becomes a replay when it takes a guess about a knot that this browser has already shown at another pace, in any tab.
 - A knot is shown once Look has been pressed for it. Its opening question and its follow-up are both about that knot.
 - A replay's results say so, and "(replay)" follows it in its challenge and among the latest scores. It's scored like any other game.
+- A game and a climb never make each other a replay.
 - It stays a replay even once the other game is forgotten. A finished game never becomes one.
 - Games that were saved before replays were marked have no mark, and their knots count as shown.
 - The page knows only the last 100 games in this browser. Knots that were seen before those, or in another browser, make no replay.
