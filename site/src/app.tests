@@ -55,6 +55,25 @@ test "in windows of many sizes, every look shows the whole knot and all its answ
   }
 }
 
+test "five chips with their words leave the knot and the next button in the window" {
+  set_time_limit(120s)
+  tab = open_tab("/?game=77&pace=study")
+  tab.set_frame_rate(4)
+  for _ in 0..8 {
+    for key in ["enter", "1", "enter", "enter"] { tab.press(key) }
+  }
+
+  for key in ["enter", "1", "enter"] { tab.press(key) }
+
+  for (width, height) in [(800, 360), (844, 390), (800, 500), (1280, 400)] {
+    tab.resize(width, height)
+    expect tab.count(css(".tally button")) == 5 and tab.has_text(css(".tally"), "segments")
+    for box in tab.bounding_boxes(css(".picture > .ribbons, .controls button")) {
+      expect 0.0 <= box.y <= F64(height) - box.height
+    }
+  }
+}
+
 test "nothing breaks when the page is used at random" {
   set_time_limit(5m)
   tab = open_tab(each("/", "/?game=3&pace=glance", "/?loom="))

@@ -29,7 +29,7 @@ test "a digit on another screen gives no answer" {
   tab.click("Loom")
   tab.press("4")
   tab.back()
-  expect tab.is_visible("Answer whenever you’re ready.")
+  expect tab.is_visible("Answer now, or once it’s covered.")
 }
 
 test "Enter still moves on after a click on the knot" {

@@ -59,7 +59,8 @@ view Caption(game: Game, puzzle: Puzzle) {
       if guess is some(given) { "You said “{words.label(given)}”. " }
       match game.phase {
         :ready => "{words.briefing(puzzle, game.look_seconds())}"
-        :looking => "Answer whenever you’re ready."
+        :looking if game.pace == :study => "Answer whenever you’re ready."
+        :looking => "Answer now, or once it’s covered."
         :covered => "Time’s up. What’s your best guess?"
         :dyeing => "Here comes the dye…"
         :judged | :over => "{words.explanation(puzzle)}"

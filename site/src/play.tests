@@ -89,6 +89,31 @@ test "Study has no clock" {
   expect tab.count(css(".trail")) == 4 and tab.count(css(".fuse")) == 0
 }
 
+test "only a look with no clock says to answer whenever you're ready" {
+  (pace, advice) = each(
+    ("glance", "Answer now, or once it’s covered."),
+    ("gaze", "Answer now, or once it’s covered."),
+    ("study", "Answer whenever you’re ready."),
+  )
+
+  tab = open("/?game=77&pace={pace}")
+  tab.click("Look")
+  expect tab.texts(css("hgroup p")) == [advice]
+}
+
+test "a chip that shows its name says that it counts segments" {
+  set_time_limit(120s)
+  tab = open("/?game=77&pace=gaze")
+  for _ in 0..9 {
+    for key in ["enter", "1", "enter", "enter"] { tab.press(key) }
+  }
+
+  answer(tab, "Split one")
+  expect tab.texts(css(".tally button")) == ["Weld 8 segments", "Verdigris 10 segments"]
+  tab.resize(390, 800)
+  expect tab.texts(css(".tally button")) == ["8", "10"]
+}
+
 test "with reduced motion, the dye arrives at once" {
   tab = open_blank_tab()
   tab.set_reduced_motion(true)

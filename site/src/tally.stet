@@ -17,8 +17,9 @@ pub view Tally(strands: [Strand], dyed: [F64], edit singled_out: Int?) {
         <svg viewBox="-1 -1 2 2" aria-hidden="true">
           <Colored dye={dye}><circle r="1"/></Colored>
         </svg>
-        <span class="wide-only">{vat(dye).name}</span>
+        <span class="wide-only">"{vat(dye).name} "</span>
         <b>{segments}</b>
+        <small class="wide-only">" segments"</small>
       </button>
     }
   </div>
