@@ -1,4 +1,4 @@
-// The questions in a game, which all follow from its seed.
+// The questions in a game or a climb, which all follow from its seed.
 import json { Json }
 import random { Rng }
 import ./change { Change, Effect, has_effect }
@@ -10,6 +10,12 @@ import ./shapes { Shape }
 
 pub const most_ribbons = 5
 pub const round_shapes: List<Shape> = [:tablet, :band, :cross, :panel, :border, :carpet]
+
+pub const climb_shapes: List<Shape> =
+  (round_shapes + [Shape.frontispiece]).flat_map(shape => [shape, shape, shape])
+
+// This is added to a climb's seed, and is beyond every game's.
+const climb_offset = 100_000_000
 
 // How many knots are passed over for want of a tidy follow-up, before any follow-up will do.
 const most_untidy_knots = 5
@@ -43,14 +49,35 @@ spec fn is_round(shape: Shape, has_pins: Bool, opening: Puzzle, follow_up: Puzzl
 }
 
 // Each of six rounds is a knot and then its follow-up. Counting and pins take turns.
-pub spec fn is_whole_game(puzzles: [Puzzle]) -> Bool { has_rounds(puzzles, 6) }
+pub spec fn is_whole_game(puzzles: [Puzzle]) -> Bool { has_rounds(puzzles, round_shapes, 6) }
 
-spec fn has_rounds(puzzles: [Puzzle], rounds: Int) -> Bool {
+pub spec fn is_whole_climb(puzzles: [Puzzle]) -> Bool { has_rounds(puzzles, climb_shapes, 21) }
+
+spec fn has_rounds(puzzles: [Puzzle], shapes: [Shape], rounds: Int) -> Bool {
   puzzles.size == 2 * rounds
     and (every puzzle in puzzles { is_fair(puzzle) })
     and every round in 0..rounds {
-      is_round(round_shapes[round], round % 2 == 1, puzzles[2 * round], puzzles[2 * round + 1])
+      is_round(shapes[round], round % 2 == 1, puzzles[2 * round], puzzles[2 * round + 1])
     }
+}
+
+spec fn are_alike(one: Knot, other: Knot) -> Bool {
+  one.ribbons.size == other.ribbons.size
+    and one.weave.tiles == other.weave.tiles
+    and every junction in one.weave.junctions() {
+      one.weave.joint(junction) == other.weave.joint(junction)
+    }
+}
+
+spec fn is_new(knot: Knot, earlier: [Puzzle]) -> Bool {
+  every puzzle in earlier { not are_alike(puzzle.knot, knot) }
+}
+
+// No knot comes twice, whether to open a round or as a follow-up.
+spec fn has_no_repeats(puzzles: [Puzzle]) -> Bool {
+  every later in 0..puzzles.size {
+    every earlier in 0..later { not are_alike(puzzles[earlier].knot, puzzles[later].knot) }
+  }
 }
 
 pub spec fn is_correct(puzzle: Puzzle, answer: Answer) -> Bool {
@@ -106,7 +133,7 @@ pub fn deal(seed: Int) -> List<Puzzle> {
 
   var rng = random.new(seed), puzzles = List<Puzzle>()
   for index, shape in round_shapes {
-    invariant has_rounds(puzzles, index)
+    invariant has_rounds(puzzles, round_shapes, index)
 
     puzzles += deal_round(shape, index % 2 == 1, edit rng)
   }
@@ -114,15 +141,32 @@ pub fn deal(seed: Int) -> List<Puzzle> {
   puzzles
 }
 
+pub fn deal_climb(seed: Int) -> List<Puzzle> {
+  claim is_whole_climb(result) and has_no_repeats(result)
+  claim never uses Rng.chance
+  claim never uses Rng.between
+
+  var rng = random.new(i128(seed) + climb_offset), puzzles = List<Puzzle>()
+  for index, shape in climb_shapes {
+    invariant has_rounds(puzzles, climb_shapes, index) and has_no_repeats(puzzles)
+
+    puzzles += deal_round(shape, index % 2 == 1, edit rng, earlier: puzzles)
+  }
+
+  puzzles
+}
+
 // The answers are drawn before the search for a knot, so one that's hard to weave is no rarer.
-fn deal_round(shape: Shape, has_pins: Bool, edit rng: Rng) -> List<Puzzle> {
+// Neither is one that has few knots, since a repeat is woven again with the same answers.
+fn deal_round(shape: Shape, has_pins: Bool, edit rng: Rng, earlier: [Puzzle] = []) -> List<Puzzle> {
   claim result.size == 2 and is_round(shape, has_pins, result[0], result[1])
+  claim is_new(result[0].knot, earlier) and is_new(result[1].knot, earlier)
 
   fewest = if has_pins { 2 } else { 1 }
   count = fewest + rng.below(most_ribbons - fewest + 1)
   should_share = has_pins and toss(edit rng)
   effect = if count == 1 or toss(edit rng) { Effect.split } else { Effect.join }
-  round = weave_round(shape, Plan { count, has_pins, effect }, edit rng)
+  round = weave_round(shape, Plan { count, has_pins, effect }, edit rng, earlier: earlier)
   [round.opening(should_share), round.follow_up()]
 }
 
@@ -161,10 +205,22 @@ pub proof fn distance_gives_nothing_away(round: Round) {
     and are_twins(heads.knot, one, other)
 }
 
-fn weave_round(shape: Shape, plan: Plan, edit rng: Rng) -> Round {
+fn is_among(knot: Knot, puzzles: [Puzzle]) -> Bool {
+  claim result == not is_new(knot, puzzles)
+
+  puzzles.any(puzzle => {
+    weave = puzzle.knot.weave
+    puzzle.knot.count() == knot.count()
+      and weave.tiles == knot.weave.tiles
+      and weave.junctions().all(junction => weave.joint(junction) == knot.weave.joint(junction))
+  })
+}
+
+fn weave_round(shape: Shape, plan: Plan, edit rng: Rng, earlier: [Puzzle] = []) -> Round {
   claim result.shape == shape and result.knot.weave.tiles == shape.tiles()
   claim result.knot.count() == plan.count and (result.places is not none) == plan.has_pins
   claim has_effect(result.knot, result.change.junction, result.change.after, plan.effect)
+  claim is_new(result.knot, earlier) and is_new(result.change.after, earlier)
 
   var untidy = 0
   loop {
@@ -172,6 +228,7 @@ fn weave_round(shape: Shape, plan: Plan, edit rng: Rng) -> Round {
     places = if plan.has_pins { candidates(knot, rng.below(Int.max_value())) } else { none }
     if plan.has_pins and places is none { continue }
     found = change.find(knot, plan.effect, edit rng) else continue
+    if is_among(knot, earlier) or is_among(found.after, earlier) { continue }
     if untidy < most_untidy_knots and not change.is_tidy(found.after) {
       untidy += 1
       continue
