@@ -1,6 +1,10 @@
-// A game in progress: which question is up, what's been guessed, and what may happen next.
+// A game or a climb in progress: which question is up, what's been guessed, and what may happen
+// next.
 import json { Json }
-import ./puzzle { Answer, Puzzle, deal, is_correct, is_whole_game }
+import ./lives { lives_after }
+import ./puzzle {
+  Answer, Puzzle, deal, deal_climb, is_correct, is_fair, is_whole_climb, is_whole_game,
+}
 
 pub type Seed = Int where 0 <= it <= 99_999_999
 
@@ -12,36 +16,49 @@ pub table Pace | title: Str | hint: Str {
 
 pub Pace is Json
 
+pub type Mode = game | climb
+pub Mode is Json
+
 pub type Phase = ready | looking | covered | dyeing | judged | over
 pub type Move = look | cover | guess(Answer) | judge | next
 
-// `index` is the question that's up, and stays on the last one when the game is over. A replay has
-// taken a guess about a knot that had been shown at another pace.
+// `index` is the question that's up, and stays on the last one asked when the game is over. A
+// replay has taken a guess about a knot that had been shown at another pace.
 pub type Game {
   pub readonly seed: Seed,
   pub readonly pace: Pace,
+  pub readonly mode: Mode,
   pub readonly puzzles: List<Puzzle>,
   pub readonly index: Int = 0,
   pub readonly phase: Phase = :ready,
   pub readonly guesses: List<Answer> = [],
   pub readonly is_replay: Bool = false,
 }
-  claim is_whole_game(@puzzles)
+  claim if @mode == :climb { is_whole_climb(@puzzles) } else { is_whole_game(@puzzles) }
   claim 0 <= @index < @puzzles.size
   // Each question gets one guess, and neither dye nor verdict comes before it.
   claim @guesses.size == (if @phase is :dyeing | :judged | :over { @index + 1 } else { @index })
-  claim if @phase == :over { @guesses.size == @puzzles.size }
+  claim if @phase == :over { is_finished(@mode, @puzzles, @guesses) }
+  // No question comes up after the guess that finishes a game.
+  claim every size in 0..=@index { not is_finished(@mode, @puzzles, @guesses[..size]) }
   claim every method { is_same_deal(self, old self) }
 
 pub spec fn is_same_deal(a: Game, b: Game) -> Bool {
-  a.seed == b.seed and a.pace == b.pace and identical(a.puzzles, b.puzzles)
+  a.seed == b.seed and a.pace == b.pace and a.mode == b.mode and identical(a.puzzles, b.puzzles)
 }
 
-pub fn Game.new(seed: Seed, pace: Pace) -> Game {
-  claim result.seed == seed and result.pace == pace and identical(result.puzzles, deal(seed))
+// Every question has been answered, or a climb has lost its last life.
+pub spec fn is_finished(mode: Mode, puzzles: [Puzzle], guesses: [Answer]) -> Bool {
+  guesses.size >= puzzles.size
+    or (mode == :climb and lives_after(true_marks(puzzles, guesses)) == 0)
+}
+
+pub fn Game.new(seed: Seed, pace: Pace, mode: Mode = :game) -> Game {
+  claim result.seed == seed and result.pace == pace and result.mode == mode
+  claim identical(result.puzzles, if mode == :climb { deal_climb(seed) } else { deal(seed) })
   claim result.index == 0 and result.phase == :ready and not result.is_replay
 
-  Game { seed, pace, puzzles: deal(seed) }
+  Game { seed, pace, mode, puzzles: if mode == :climb { deal_climb(seed) } else { deal(seed) } }
 }
 
 pub spec fn suits(game: Game, move: Move) -> Bool {
@@ -66,7 +83,8 @@ pub spec fn leads_to(before: Game, move: Move, after: Game) -> Bool {
     :look => after.phase == :looking
     :cover => after.phase == :covered
     :judge => after.phase == :judged
-    else => after.phase == (if before.guesses.size == 12 { Phase.over } else { Phase.ready })
+    _ if is_finished(before.mode, before.puzzles, before.guesses) => after.phase == :over
+    else => after.phase == :ready
   }
 }
 
@@ -86,7 +104,7 @@ pub fn Game.play(edit self, move: Move) {
       @phase = :dyeing
     }
     (:dyeing, :judge) => @phase = :judged
-    (:judged, :next) if @index + 1 == @puzzles.size => @phase = :over
+    (:judged, :next) if @has_finished() => @phase = :over
     (:judged, :next) => {
       @index += 1
       @phase = :ready
@@ -98,66 +116,88 @@ pub fn Game.play(edit self, move: Move) {
 // Whether the look for the next guess has been started.
 pub fn Game.has_looked(self) -> Bool { @phase is :looking | :covered }
 
+// Whether the last guess has been made, though its dye and its verdict may be still to come.
+pub fn Game.has_finished(self) -> Bool { would_finish(@mode, @puzzles, @guesses) }
+
+fn would_finish(mode: Mode, puzzles: [Puzzle], guesses: [Answer]) -> Bool {
+  guesses.size >= puzzles.size or (mode == :climb and lives.left(marks_of(puzzles, guesses)) == 0)
+}
+
 pub fn Game.mark_as_replay(edit self) { @is_replay = true }
 
 // Puts the game where it was left elsewhere. A timed look that was started counts as used up.
 pub fn Game.restore(edit self, guesses: [Answer], has_looked: Bool, is_replay: Bool) {
+  var size = 0
+  while size < guesses.size and not would_finish(@mode, @puzzles, guesses[..size]) { size += 1 }
+
+  is_over = would_finish(@mode, @puzzles, guesses[..size])
   @is_replay = is_replay
-  @guesses = guesses[..min(guesses.size, @puzzles.size)]
-  @index = min(guesses.size, @puzzles.size - 1)
-  @phase = restored_phase(guesses.size >= @puzzles.size, has_looked, @pace)
+  @guesses = guesses[..size]
+  @index = if is_over { size - 1 } else { size }
+  @phase = restored_phase(is_over, has_looked, @pace)
 }
 
-table restored_phase(is_finished: Bool, has_looked: Bool, pace: Pace) -> Phase {
+table restored_phase(is_over: Bool, has_looked: Bool, pace: Pace) -> Phase {
   true  | _     | _      => :over
   false | false | _      => :ready
   false | true  | :study => :looking
   false | true  | _      => :covered
 }
 
-// Whether each of the first few guesses was right.
-fn Game.marks_up_to(self, size: Int) -> List<Bool> {
-  proved require 0 <= size <= @guesses.size
-  claim result == true_marks(self, size)
+fn marks_of(puzzles: [Puzzle], guesses: [Answer]) -> List<Bool> {
+  proved require guesses.size <= puzzles.size and every puzzle in puzzles { is_fair(puzzle) }
+  claim result == true_marks(puzzles, guesses)
 
-  List.filled_by(size, index => @guesses[index] == @puzzles[index].truth())
+  List.filled_by(guesses.size, index => guesses[index] == puzzles[index].truth())
 }
 
-spec fn true_marks(game: Game, size: Int) -> [Bool] {
-  range_list(0, size).map(index => is_correct(game.puzzles[index], game.guesses[index]))
+spec fn true_marks(puzzles: [Puzzle], guesses: [Answer]) -> [Bool] {
+  range_list(0, guesses.size).map(index => is_correct(puzzles[index], guesses[index]))
 }
 
-spec fn verdicts_given(game: Game) -> Int {
-  if game.phase is :judged | :over { game.index + 1 } else { game.index }
+spec fn verdicts(game: Game) -> [Bool] {
+  given = if game.phase is :judged | :over { game.index + 1 } else { game.index }
+  true_marks(game.puzzles, game.guesses[..given])
 }
 
 // Whether each guess was right. One that's still being dyed is left out, so as not to spoil it.
 pub fn Game.marks(self) -> List<Bool> {
-  claim result == true_marks(self, verdicts_given(self))
+  claim result == verdicts(self)
 
-  @marks_up_to(if @phase == :dyeing { @index } else { @guesses.size })
+  marks_of(@puzzles, @guesses[..if @phase == :dyeing { @index } else { @guesses.size }])
 }
 
 pub fn Game.score(self) -> Int {
-  claim result == true_marks(self, verdicts_given(self)).count(is_right => is_right)
+  claim result == verdicts(self).count(is_right => is_right)
 
   @marks().count(is_right => is_right)
 }
 
-// This is known as soon as the last guess is made, even if the player leaves during its dye.
-pub fn Game.final_score(self) -> Int? {
-  claim (result is none) == (@guesses.size < 12)
-  claim if result is some(score) { score == true_marks(self, 12).count(is_right => is_right) }
+// Like the score, these change with the verdict.
+pub fn Game.lives_left(self) -> Int? {
+  claim result == (if @mode == :climb { some(lives_after(verdicts(self))) } else { none })
 
-  if @guesses.size < @puzzles.size { return none }
-  @marks_up_to(@guesses.size).count(is_right => is_right)
+  if @mode == :climb { lives.left(@marks()) } else { none }
 }
 
-// How long the knot is shown for, which is longer for a larger one.
+// This is known as soon as the last guess is made, even if the player leaves during its dye.
+pub fn Game.final_score(self) -> Int? {
+  claim (result is not none) == is_finished(@mode, @puzzles, @guesses)
+  claim if result is some(score) {
+    score == true_marks(@puzzles, @guesses).count(is_right => is_right)
+  }
+
+  if not @has_finished() { return none }
+  marks_of(@puzzles, @guesses).count(is_right => is_right)
+}
+
+// How long the knot is shown for, which is longer for a larger one. In a climb, a shape's first
+// knot gets a second more and its third a second less.
 pub fn Game.look_seconds(self) -> Int? {
   claim (result is none) == (@pace == :study)
 
-  seconds = 3 + @puzzles[@index].knot.weave.tiles.size / 10
+  extra = if @mode == :climb { 1 - @index % lives.questions_per_shape / 2 } else { 0 }
+  seconds = 3 + @puzzles[@index].knot.weave.tiles.size / 10 + extra
   match @pace {
     :glance => seconds
     :gaze => 2 * seconds
@@ -165,14 +205,15 @@ pub fn Game.look_seconds(self) -> Int? {
   }
 }
 
-// Only the prover uses this. Every game can be played to its end, and won.
-pub fn can_be_won(seed: Seed, pace: Pace) -> Bool {
+// Only the prover uses this. Every game and climb can be played to its end, and won.
+pub fn can_be_won(seed: Seed, pace: Pace, mode: Mode) -> Bool {
   claim result
 
-  var game = Game(seed, pace)
-  for index in 0..12 {
+  var game = Game(seed, pace, mode: mode)
+  size = if mode == :climb { 42 } else { 12 }
+  for index in 0..size {
     invariant game.guesses.size == index
-    invariant game.phase == (if index == 12 { Phase.over } else { Phase.ready })
+    invariant game.phase == (if index == size { Phase.over } else { Phase.ready })
     invariant every i in 0..index { is_correct(game.puzzles[i], game.guesses[i]) }
 
     truth = game.puzzles[index].truth()
@@ -182,5 +223,5 @@ pub fn can_be_won(seed: Seed, pace: Pace) -> Bool {
     game.play(:next)
   }
 
-  game.phase == :over and game.score() == 12
+  game.phase == :over and game.score() == size and (game.lives_left() else 3) == 3
 }

@@ -29,3 +29,47 @@ test "a game ends after twelve questions, with looks as long as its pace says" {
   expect game.phase == :over and game.score() == 5
   expect pace.hint == "{looks.min() else 0} to {looks.max() else 0} s"
 }
+
+fn guess(game: Game, is_right: Bool) -> Answer {
+  puzzle = game.puzzles[game.index]
+  puzzle.choices().filter(choice => (choice == puzzle.truth()) == is_right)[0]
+}
+
+test "a climb has the same knots at each pace, and its looks shorten on each shape" {
+  set_time_limit(120s)
+  (pace, factor) = each((Pace.glance, 1), (Pace.gaze, 2), (Pace.study, 0))
+  var game = Game(77, pace, mode: :climb)
+  expect game.puzzles == deal_climb(77)
+  for middle in [4, 4, 6, 7, 8, 10, 11] {
+    for seconds in [middle + 1, middle + 1, middle, middle, middle - 1, middle - 1] {
+      expect (game.look_seconds() else 0) == factor * seconds and game.lives_left() == 3
+      answer(edit game, guess(game, true))
+    }
+  }
+
+  expect game.phase == :over and game.score() == 42
+}
+
+test "the guess that loses the last life finishes a climb, but still gets its dye and verdict" {
+  var game = Game(77, :gaze, mode: :climb)
+  for is_right in [true, false, true, false] { answer(edit game, guess(game, is_right)) }
+
+  game.play(:look)
+  game.play(:guess(guess(game, false)))
+  expect game.phase == :dyeing and game.lives_left() == 1 and game.final_score() == 2
+  game.play(:judge)
+  expect game.phase == :judged and game.lives_left() == 0
+  game.play(:next)
+  answer(edit game, :split)
+  expect game.phase == :over and game.index == 4 and game.guesses.size == 5
+}
+
+test "a climb that's restored ignores any guesses after its last life" {
+  var game = Game(77, :gaze, mode: :climb)
+  game.restore(
+    List.filled(3, Answer.ribbons(0)) + game.puzzles[3..].map(it => it.truth()),
+    true,
+    false,
+  )
+  expect game.phase == :over and game.marks() == [false, false, false] and game.lives_left() == 0
+}
