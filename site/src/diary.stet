@@ -1,6 +1,7 @@
-// What's remembered of recent games. The knots aren't saved, since they follow from the seed.
+// What's remembered of recent games and climbs. The knots aren't saved, since they follow from the
+// seed, and nor are a climb's lives, since they follow from its guesses.
 import json { Json }
-import ./game { Game, Move, Pace, Seed, is_same_deal, leads_to, suits }
+import ./game { Game, Mode, Move, Pace, Seed, dealt, is_finished, is_same_deal, leads_to, suits }
 import ./puzzle { Answer }
 
 const most_entries = 100
@@ -13,14 +14,19 @@ pub data Entry {
   has_looked: Bool,
   final_score: Int?,
   is_replay: Bool = false,
+  mode: Mode = :game,
 }
 
 pub data Score { points: Int, is_replay: Bool }
 
-// The game that was played most recently comes first.
-pub type Diary { pub readonly entries: List<Entry> = [] }
+// The game that was played most recently comes first. `bests` has each pace's best climb, which
+// outlasts its entry.
+pub type Diary {
+  pub readonly entries: List<Entry> = [],
+  pub readonly bests: Map<Pace, Int> = Map(),
+}
   claim every method {
-    keeps_progress(old self, self) and keeps_marks(old self, self)
+    keeps_progress(old self, self) and keeps_marks(old self, self) and keeps_bests(old self, self)
   }
 
 pub Entry is Json
@@ -28,31 +34,39 @@ pub Diary is Json
 
 pub fn Diary.new() -> Diary { Diary {} }
 
-spec fn position(diary: Diary, seed: Seed, pace: Pace) -> Int? {
-  diary.entries.find_where(entry => entry.seed == seed and entry.pace == pace)
+spec fn position(diary: Diary, seed: Seed, pace: Pace, mode: Mode) -> Int? {
+  diary.entries.find_where(
+    entry => entry.seed == seed and entry.pace == pace and entry.mode == mode
+  )
 }
 
 // A game that isn't in the diary hasn't been started.
-spec fn saved(diary: Diary, seed: Seed, pace: Pace) -> Entry {
-  if position(diary, seed, pace) is some(at) { return diary.entries[at] }
-  Entry { seed, pace, guesses: [], has_looked: false, final_score: none }
+spec fn saved(diary: Diary, seed: Seed, pace: Pace, mode: Mode) -> Entry {
+  if position(diary, seed, pace, mode) is some(at) { return diary.entries[at] }
+  Entry { seed, pace, mode, guesses: [], has_looked: false, final_score: none }
 }
 
 spec fn looks_used(entry: Entry) -> Int {
   entry.guesses.size + (if entry.has_looked { 1 } else { 0 })
 }
 
+spec fn is_over(entry: Entry) -> Bool {
+  is_finished(entry.mode, dealt(entry.seed, entry.mode), entry.guesses)
+}
+
 // No saved guess is changed and no look is given back, until a game drops out of the last hundred.
 spec fn keeps_progress(was: Diary, now: Diary) -> Bool {
   every seed: Seed {
     every pace: Pace {
-      (before, after) = (saved(was, seed, pace), saved(now, seed, pace))
-      is_forgotten = position(was, seed, pace) is some(at)
-        and at >= 99
-        and position(now, seed, pace) is none
-        and now.entries.size == 100
-      is_forgotten
-        or (after.guesses.starts_with(before.guesses) and looks_used(after) >= looks_used(before))
+      every mode: Mode {
+        (before, after) = (saved(was, seed, pace, mode), saved(now, seed, pace, mode))
+        is_forgotten = position(was, seed, pace, mode) is some(at)
+          and at >= 99
+          and position(now, seed, pace, mode) is none
+          and now.entries.size == 100
+        is_forgotten
+          or (after.guesses.starts_with(before.guesses) and looks_used(after) >= looks_used(before))
+      }
     }
   }
 }
@@ -61,12 +75,28 @@ spec fn keeps_progress(was: Diary, now: Diary) -> Bool {
 spec fn keeps_marks(was: Diary, now: Diary) -> Bool {
   every seed: Seed {
     every pace: Pace {
-      (before, after) = (saved(was, seed, pace), saved(now, seed, pace))
-      is_settled = before.is_replay or before.guesses.size >= 12
-      if is_settled and position(now, seed, pace) is not none {
-        after.is_replay == before.is_replay
+      every mode: Mode {
+        (before, after) = (saved(was, seed, pace, mode), saved(now, seed, pace, mode))
+        is_settled = before.is_replay or is_over(before)
+        if is_settled and position(now, seed, pace, mode) is not none {
+          after.is_replay == before.is_replay
+        }
       }
     }
+  }
+}
+
+// A best never falls, and only rises to the score of a climb that's finished and isn't a replay.
+spec fn keeps_bests(was: Diary, now: Diary) -> Bool {
+  every pace: Pace {
+    (before, after) = (was.bests.get(pace), now.bests.get(pace))
+    after == before
+      or (after is some(best)
+        and (if before is some(earlier) { best > earlier })
+        and now.entries.first() is some(entry)
+        and (entry.mode, entry.pace, entry.final_score) == (Mode.climb, pace, after)
+        and is_over(entry)
+        and not entry.is_replay)
   }
 }
 
@@ -74,24 +104,33 @@ spec fn keeps_marks(was: Diary, now: Diary) -> Bool {
 spec fn was_shown_at_another_pace(diary: Diary, game: Game) -> Bool {
   any entry in diary.entries {
     knots_shown = (looks_used(entry) + 1) / 2
-    entry.seed == game.seed and entry.pace != game.pace and game.index / 2 < knots_shown
+    entry.seed == game.seed
+      and entry.mode == game.mode
+      and entry.pace != game.pace
+      and game.index / 2 < knots_shown
   }
+}
+
+// A damaged entry may go on past the guess that finished the game.
+spec fn has_all_that_count(game: Game, entry: Entry) -> Bool {
+  is_finished(game.mode, game.puzzles, game.guesses) and entry.guesses.starts_with(game.guesses)
 }
 
 // The game has the saved guess for each of its questions, and doesn't offer a look that's been
 // used.
 spec fn is_up_to_date(diary: Diary, game: Game) -> Bool {
-  entry = saved(diary, game.seed, game.pace)
-  game.guesses.starts_with(entry.guesses[..min(entry.guesses.size, 12)])
+  entry = saved(diary, game.seed, game.pace, game.mode)
+  (game.guesses.starts_with(entry.guesses) or has_all_that_count(game, entry))
     and (game.phase != :ready or looks_used(entry) <= game.index)
 }
 
 // The game has just the saved guesses, and their mark. It offers the next look if that's unused,
 // and no clock runs.
 spec fn is_as_saved(diary: Diary, game: Game) -> Bool {
-  entry = saved(diary, game.seed, game.pace)
+  entry = saved(diary, game.seed, game.pace, game.mode)
   has_mark = game.is_replay == entry.is_replay or (entry.guesses.is_empty() and not game.is_replay)
-  game.guesses == entry.guesses[..min(entry.guesses.size, 12)] and has_mark and match game.phase {
+  has_guesses = game.guesses == entry.guesses or has_all_that_count(game, entry)
+  has_guesses and has_mark and match game.phase {
     :ready => not entry.has_looked
     :looking => entry.has_looked and game.pace == :study
     :covered => entry.has_looked and game.pace != :study
@@ -100,7 +139,9 @@ spec fn is_as_saved(diary: Diary, game: Game) -> Bool {
   }
 }
 
-fn Entry.is_of(self, game: Game) -> Bool { @seed == game.seed and @pace == game.pace }
+fn Entry.is_of(self, game: Game) -> Bool {
+  @seed == game.seed and @pace == game.pace and @mode == game.mode
+}
 
 fn Diary.find(self, game: Game) -> Int? { @entries.find_where(entry => entry.is_of(game)) }
 
@@ -110,11 +151,12 @@ fn Entry.is_ahead_of(self, game: Game) -> Bool {
     or (@has_looked and game.phase == :ready and @guesses.size == game.guesses.size)
 }
 
-// Whether this is the same seed at another pace, and has shown the knot that the game is on. Each
+// Whether this is the same deal at another pace, and has shown the knot that the game is on. Each
 // knot has two questions, and the first one's look shows it.
 fn Entry.gives_away(self, game: Game) -> Bool {
   opening = game.index / 2 * 2
   @seed == game.seed
+    and @mode == game.mode
     and @pace != game.pace
     and (@guesses.size > opening or (@guesses.size == opening and @has_looked))
 }
@@ -122,7 +164,7 @@ fn Entry.gives_away(self, game: Game) -> Bool {
 // Brings a tab's game up to what's saved. Returns false if it wasn't behind.
 pub fn Diary.catch_up(self, edit game: Game) -> ignorable Bool {
   claim is_same_deal(game, old game) and is_up_to_date(self, game)
-  claim if is_up_to_date(self, old game) and old game.guesses.size < 12 { not result }
+  claim if is_up_to_date(self, old game) and not (old game).has_finished() { not result }
   claim if result { is_as_saved(self, game) } else { identical(game, old game) }
 
   at = @find(game) else return false
@@ -133,17 +175,17 @@ pub fn Diary.catch_up(self, edit game: Game) -> ignorable Bool {
 }
 
 // The game as it was left, or a new one.
-pub fn Diary.resume(self, seed: Seed, pace: Pace) -> Game {
-  claim is_same_deal(result, Game(seed, pace)) and is_as_saved(self, result)
+pub fn Diary.resume(self, seed: Seed, pace: Pace, mode: Mode = :game) -> Game {
+  claim is_same_deal(result, Game(seed, pace, mode: mode)) and is_as_saved(self, result)
 
-  var game = Game(seed, pace)
+  var game = Game(seed, pace, mode: mode)
   @catch_up(edit game)
   game
 }
 
 // Makes a move in a tab's game and saves it, though other tabs may have been playing the same game.
 pub fn Diary.play(edit self, shown: Game, move: Move) -> Game {
-  spec before = saved(old self, shown.seed, shown.pace)
+  spec before = saved(old self, shown.seed, shown.pace, shown.mode)
   spec is_allowed = is_up_to_date(old self, shown) and suits(shown, move)
   claim is_same_deal(result, shown) and is_up_to_date(self, result)
 
@@ -162,6 +204,16 @@ pub fn Diary.play(edit self, shown: Game, move: Move) -> Game {
     result.is_replay == shown.is_replay or is_as_saved(self, result)
   }
 
+  // A game or a climb that's finished takes no more looks or guesses, whatever the tab was showing.
+  claim if is_over(before) { identical(self, old self) and result.has_finished() }
+
+  // The guess that finishes a climb counts toward its pace's best, unless the climb is a replay.
+  claim if is_allowed and move is :guess(_) and result.mode == :climb and not result.is_replay {
+    if result.final_score() is some(score) {
+      @bests.get(shown.pace) is some(best) and best >= score
+    }
+  }
+
   // Every other game that's kept stays as it was.
   claim every at in 1..@entries.size { (old @entries).has(@entries[at]) }
 
@@ -170,11 +222,13 @@ pub fn Diary.play(edit self, shown: Game, move: Move) -> Game {
 
   // No question gets a second timed look or a second guess, whatever the tab was showing.
   claim if result.phase == :looking and shown.pace != :study and not identical(result, shown) {
-    looks_used(before) <= result.index < looks_used(saved(self, shown.seed, shown.pace))
+    looks_used(before) <= result.index < looks_used(saved(self, shown.seed, shown.pace, shown.mode))
   }
 
   claim if result.phase == :dyeing and not identical(result, shown) {
-    before.guesses.size <= result.index < saved(self, shown.seed, shown.pace).guesses.size
+    before.guesses.size
+      <= result.index
+      < saved(self, shown.seed, shown.pace, shown.mode).guesses.size
   }
 
   var game = shown
@@ -195,8 +249,8 @@ pub fn Diary.play(edit self, shown: Game, move: Move) -> Game {
 }
 
 spec fn is_latest(diary: Diary, game: Game) -> Bool {
-  entry = saved(diary, game.seed, game.pace)
-  position(diary, game.seed, game.pace) == 0
+  entry = saved(diary, game.seed, game.pace, game.mode)
+  position(diary, game.seed, game.pace, game.mode) == 0
     and entry.guesses == game.guesses
     and looks_used(entry) == game.index + 1
     and entry.final_score == game.final_score()
@@ -204,11 +258,11 @@ spec fn is_latest(diary: Diary, game: Game) -> Bool {
 }
 
 fn Diary.record(edit self, game: Game) {
-  proved require game.guesses.starts_with(saved(self, game.seed, game.pace).guesses)
+  proved require game.guesses.starts_with(saved(self, game.seed, game.pace, game.mode).guesses)
   proved require game.phase != :ready
-    and looks_used(saved(self, game.seed, game.pace)) <= game.index + 1
-  proved require saved(self, game.seed, game.pace).guesses.size < 12
-  proved require game.is_replay or not saved(self, game.seed, game.pace).is_replay
+    and looks_used(saved(self, game.seed, game.pace, game.mode)) <= game.index + 1
+  proved require not is_over(saved(self, game.seed, game.pace, game.mode))
+  proved require game.is_replay or not saved(self, game.seed, game.pace, game.mode).is_replay
   claim is_latest(self, game)
 
   if @find(game) is some(at) { @entries.remove(at) }
@@ -219,19 +273,24 @@ fn Diary.record(edit self, game: Game) {
     has_looked: game.has_looked(),
     final_score: game.final_score(),
     is_replay: game.is_replay,
+    mode: game.mode,
   })
 
   @entries.truncate(most_entries)
+  if game.mode == :climb and not game.is_replay and game.final_score() is some(score) {
+    @bests[game.pace] = max(score, @bests.get(game.pace) else score)
+  }
 }
 
 // Only the prover uses this. Nobody can look at a knot at one pace, and then guess at it or an
 // earlier one at another, and have that pass for a first try.
 pub fn peek_and_guess(edit diary: Diary, peeking: Game, scoring: Game, answer: Answer) -> Game {
-  proved require peeking.seed == scoring.seed and peeking.pace != scoring.pace
+  proved require peeking.seed == scoring.seed and peeking.mode == scoring.mode
+  proved require peeking.pace != scoring.pace
   proved require peeking.phase == :ready and is_up_to_date(diary, peeking)
   proved require scoring.index / 2 <= peeking.index / 2 and scoring.phase != :dyeing
   claim if result.phase == :dyeing {
-    result.is_replay and saved(diary, scoring.seed, scoring.pace).is_replay
+    result.is_replay and saved(diary, scoring.seed, scoring.pace, scoring.mode).is_replay
   }
 
   _ = diary.play(peeking, :look)
@@ -244,7 +303,7 @@ pub fn Diary.unfinished(self) -> Entry? {
 }
 
 pub fn Diary.scores(self, pace: Pace) -> List<Score> {
-  @entries.filter(entry => entry.pace == pace).filter_map(entry => {
+  @entries.filter(entry => entry.mode == :game and entry.pace == pace).filter_map(entry => {
     Score { points: try entry.final_score, is_replay: entry.is_replay }
   })
 }

@@ -1,3 +1,4 @@
+import random
 import ./words
 
 type Tab = Int where 0 <= it < 3
@@ -182,4 +183,107 @@ test "saved guesses that don't fit their questions are wrong, and spare ones are
   surplus =
     Diary { entries: [begun(20270301, List.filled(20, Answer.split))] }.resume(20270301, :gaze)
   expect surplus.phase == :over and surplus.score() == 4
+}
+
+// Looks, guesses and moves on, for each R or W.
+fn climb(edit diary: Diary, seed: Seed, pace: Pace, guesses: Str) -> ignorable Game {
+  var game = diary.resume(seed, pace, mode: :climb)
+  for letter in guesses.bytes {
+    for move in [Move.look, Move.guess(chosen(game, letter == 'R')), Move.judge, Move.next] {
+      game = diary.play(game, move)
+    }
+  }
+
+  game
+}
+
+fn chosen(game: Game, is_right: Bool) -> Answer {
+  puzzle = game.puzzles[game.index]
+  puzzle.choices().filter(choice => (choice == puzzle.truth()) == is_right)[0]
+}
+
+test "a pace's best is its highest finished climb, even if that scored nothing" {
+  set_time_limit(120s)
+  var diary = Diary {}
+  for (seed, guesses, best) in [
+    (1, "RRRRWW", none),
+    (2, "WWW", some(0)),
+    (3, "RWRWW", some(2)),
+    (4, "RWWW", some(2)),
+    (1, "W", some(4)),
+  ] {
+    climb(edit diary, seed, :gaze, guesses)
+    expect diary.bests.get(:gaze) == best and diary.bests.get(:glance) is none
+  }
+
+  expect diary.scores(:gaze).is_empty()
+}
+
+test "a climb that its last guess makes a replay sets no best" {
+  set_time_limit(120s)
+  var diary = Diary {}
+  expect not climb(edit diary, 1, :gaze, "RWRW").is_replay
+  climb(edit diary, 1, :study, "RRRRR")
+  game = climb(edit diary, 1, :gaze, "W")
+  expect game.phase == :over and game.is_replay and diary.bests.is_empty()
+}
+
+test "a game and a climb with the same number keep apart, and make no replay of each other" {
+  set_time_limit(120s)
+  var diary = Diary { entries: [begun(5, [:ribbons(1)])] }
+  pace = each(Pace.gaze, Pace.study)
+  expect diary.resume(5, pace, mode: :climb).guesses.is_empty()
+  expect not climb(edit diary, 5, pace, "RRRRR").is_replay
+  var game = diary.resume(5, :gaze)
+  expect game.guesses == [Answer.ribbons(1)]
+  for _ in 0..8 { game = diary.play(game, offered(game, 0)) }
+
+  expect game.index == 3 and not game.is_replay
+}
+
+// The lives that the ticket's words give, worked out a shape at a time.
+fn model_lives(marks: [Bool]) -> Int {
+  var lives = 3
+  for shape in marks.chunks(6) {
+    lives -= shape.count(is_right => not is_right)
+    if shape.count(is_right => is_right) == 6 and lives < 3 { lives += 1 }
+  }
+
+  lives
+}
+
+// No tab hears of a save until it makes a move or is reloaded.
+test "however three tabs share a climb, its lives, its end and the best follow from its guesses" {
+  set_time_limit(5m)
+  var diary = Diary {}
+  fresh = diary.resume(5, :glance, mode: :climb)
+  for run in 0..30 {
+    diary = Diary {}
+    var rng = random.new(run), tabs = List.filled(3, fresh), marks = List<Bool>(), tab = 0
+    while tabs.any(game => game.phase != :over) {
+      if rng.chance(0.2) { tab = rng.below(3) }
+      if rng.chance(0.1) { tabs[tab] = reopened(diary, fresh) }
+      (before, was) = (copy tabs[tab], copy diary)
+      is_right = rng.below(100) >= run
+      move = if before.has_looked() {
+        Move.guess(chosen(before, is_right))
+      } else {
+        offered(before, 0)
+      }
+
+      had_ended = marks.size == 42 or model_lives(marks) == 0
+      tabs[tab] = diary.play(before, move)
+      if had_ended { expect diary == was }
+      if diary != was and move is :guess(_) { marks.push(is_right) }
+
+      after = tabs[tab]
+      judged = if after.phase == :dyeing { marks[..marks.size - 1] } else { marks }
+      expect after.marks() == judged and after.lives_left() == model_lives(judged)
+      has_ended = marks.size == 42 or model_lives(marks) == 0
+      expect diary.bests.get(:glance)
+        == (if has_ended { some(marks.count(it => it)) } else { none })
+    }
+
+    expect diary.bests.has(:glance)
+  }
 }

@@ -34,6 +34,7 @@ pub type Game {
   pub readonly guesses: List<Answer> = [],
   pub readonly is_replay: Bool = false,
 }
+  claim identical(@puzzles, dealt(@seed, @mode))
   claim if @mode == :climb { is_whole_climb(@puzzles) } else { is_whole_game(@puzzles) }
   claim 0 <= @index < @puzzles.size
   // Each question gets one guess, and neither dye nor verdict comes before it.
@@ -47,6 +48,10 @@ pub spec fn is_same_deal(a: Game, b: Game) -> Bool {
   a.seed == b.seed and a.pace == b.pace and a.mode == b.mode and identical(a.puzzles, b.puzzles)
 }
 
+pub spec fn dealt(seed: Seed, mode: Mode) -> [Puzzle] {
+  if mode == :climb { deal_climb(seed) } else { deal(seed) }
+}
+
 // Every question has been answered, or a climb has lost its last life.
 pub spec fn is_finished(mode: Mode, puzzles: [Puzzle], guesses: [Answer]) -> Bool {
   guesses.size >= puzzles.size
@@ -55,7 +60,6 @@ pub spec fn is_finished(mode: Mode, puzzles: [Puzzle], guesses: [Answer]) -> Boo
 
 pub fn Game.new(seed: Seed, pace: Pace, mode: Mode = :game) -> Game {
   claim result.seed == seed and result.pace == pace and result.mode == mode
-  claim identical(result.puzzles, if mode == :climb { deal_climb(seed) } else { deal(seed) })
   claim result.index == 0 and result.phase == :ready and not result.is_replay
 
   Game { seed, pace, mode, puzzles: if mode == :climb { deal_climb(seed) } else { deal(seed) } }
