@@ -8,6 +8,7 @@ import ./keyboard
 import ./loom { Loom }
 import ./play { Play }
 import ./results { Results }
+import ./saving
 import ./session
 import ./welcome { Welcome }
 
@@ -18,6 +19,7 @@ claim never uses Game.play except [Diary.play]
 claim never uses Game.mark_as_replay except [Diary.play]
 claim never uses Game.restore except [Diary.catch_up]
 claim never uses Game.new except [Diary.resume]
+claim never uses Diary.new except [saving.join]
 claim never uses Storage.set except [session.play]
 
 view Page() {

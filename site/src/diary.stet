@@ -30,9 +30,10 @@ pub type Diary {
   }
 
 pub Entry is Json
-pub Diary is Json
 
-pub fn Diary.new() -> Diary { Diary {} }
+pub fn Diary.new(take entries: List<Entry>, take bests: Map<Pace, Int>) -> Diary {
+  Diary { entries, bests }
+}
 
 spec fn position(diary: Diary, seed: Seed, pace: Pace, mode: Mode) -> Int? {
   diary.entries.find_where(

@@ -1,10 +1,14 @@
 // The game that's being played in this tab, and the diary that all tabs share.
 import storage
-import ./diary { Diary }
 import ./game { Game, Move, Pace, Seed }
+import ./saving { Climbs, Games }
 
-live saved = storage.slot("ribbons-diary", Diary(), on.outside_change: follow_other_tabs())
-pub live history = @saved.value
+live saved_games = storage.slot("ribbons-diary", Games {}, on.outside_change: follow_other_tabs())
+
+live saved_climbs =
+  storage.slot("ribbons-climbs", Climbs {}, on.outside_change: follow_other_tabs())
+
+pub live history = saving.join(@saved_games.value, @saved_climbs.value)
 
 pub var current: Game? = none
 
@@ -25,7 +29,16 @@ pub fn open(seed: Seed, pace: Pace) {
 pub fn play(move: Move) {
   game = @current else return
   if game.phase == :ready { @looked = 0s }
-  @current = @saved.change(it => it.play(game, move))
+
+  // Another tab may have saved, without this one having heard yet.
+  @saved_games.read_again()
+  @saved_climbs.read_again()
+  var diary = copy @history
+  @current = diary.play(game, move)
+  if diary == @history { return }
+  (games, climbs) = saving.split(diary)
+  @saved_climbs.set(climbs)
+  @saved_games.set(games)
 }
 
 fn follow_other_tabs() {
