@@ -2,7 +2,7 @@ import site
 import widgets/toasts
 import ./addresses
 import ./diary { Diary }
-import ./game { Game, Pace, Seed }
+import ./game { Game, Mode, Pace, Seed }
 import ./help { Help }
 import ./keyboard
 import ./loom { Loom }
@@ -29,7 +29,7 @@ view Page() {
       match addresses.screen {
         :welcome => <Welcome/>
         :loom(code) => <Loom code={code}/>
-        :game(seed, pace) => <GameScreen seed={seed} pace={pace}/>
+        :game(seed, pace, mode) => <GameScreen seed={seed} pace={pace} mode={mode}/>
       }
     </main>
     <toasts.ToastList/>
@@ -54,15 +54,15 @@ view Masthead() {
   if session.shows_help { <Help on.close={session.set_shows_help(false)}/> }
 }
 
-view GameScreen(seed: Seed, pace: Pace) {
+view GameScreen(seed: Seed, pace: Pace, mode: Mode) {
   task open_game {
-    restart on seed, pace
+    restart on seed, pace, mode
 
-    session.open(seed, pace)
+    session.open(seed, pace, mode)
   }
 
   game = session.current else return
 
-  if game.seed != seed or game.pace != pace { return }
+  if game.seed != seed or game.pace != pace or game.mode != mode { return }
   if game.phase == :over { <Results game={game}/> } else { <Play game={game}/> }
 }

@@ -8,6 +8,8 @@
 header { display: grid; grid-template-columns: 1fr auto 1fr; align-items: center; gap: 1rem }
 header p { margin: 0; color: var(--muted-foreground); font-size: 0.9rem; white-space: nowrap }
 .round { text-align: end }
+header.climb { display: flex; justify-content: center; gap: min(1rem, 3vw) }
+header .lives { color: var(--foreground); font-weight: 600 }
 
 .pips { display: flex; gap: min(0.4rem, 1vw) }
 .pips i { width: min(0.65rem, 2vw); aspect-ratio: 1; border: 1px solid var(--input); rotate: 45deg }

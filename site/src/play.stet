@@ -1,6 +1,7 @@
 // The screen for one question.
 import icons { Icon }
 import ./game { Game, Move }
+import ./lives { questions_per_shape }
 import ./markers { CloseUp }
 import ./puzzle { Puzzle }
 import ./session
@@ -12,7 +13,7 @@ pub view Play(game: Game) {
 
   <section class="play">
     <Progress game={game}/>
-    <Stage game={game} key={(game.seed, game.pace, game.index)}/>
+    <Stage game={game} key={(game.seed, game.pace, game.mode, game.index)}/>
     <div class="prompt">
       if @puzzle.question is :change(junction, before) and not session.is_paused {
         <div class="close-ups">
@@ -29,10 +30,14 @@ pub view Play(game: Game) {
 view Progress(game: Game) {
   marks = game.marks()
 
-  <header>
+  // A climb has pips for just the shape that it's on, whose questions can win a life back.
+  pips = if game.mode == :climb { questions_per_shape } else { game.puzzles.size }
+  first = game.index / pips * pips
+
+  <header class.climb={game.mode == :climb}>
     <p class="round">"Knot {game.index / 2 + 1} of {game.puzzles.size / 2}"</p>
     <div class="pips" aria-hidden="true">
-      for index in 0..game.puzzles.size {
+      for index in first..first + pips {
         <i
           class.right={marks.get(index) == true}
           class.wrong={marks.get(index) == false}
@@ -40,6 +45,7 @@ view Progress(game: Game) {
         ></i>
       }
     </div>
+    if game.lives_left() is some(left) { <p class="lives">{left.with_noun("life", "lives")}</p> }
     <p class="score">"{game.score()} right"</p>
   </header>
 }
@@ -85,7 +91,7 @@ view Controls(game: Game) {
 }
 
 fn next_label(game: Game) -> Text {
-  if game.index + 1 == game.puzzles.size { return "See your score" }
+  if game.has_finished() { return "See your score" }
   if game.index % 2 == 0 { "Change one junction" } else { "Next knot" }
 }
 

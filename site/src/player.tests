@@ -31,3 +31,8 @@ pub fn finish_with_nine_right(tab: BrowserTab) {
     go_on(tab)
   }
 }
+
+pub fn challenge(tab: BrowserTab) -> List<Text> {
+  tab.click("Challenge a friend")
+  (tab.copied() else "").lines().map(line => "{line}")
+}

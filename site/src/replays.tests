@@ -1,6 +1,6 @@
 // Playing knots that have been seen at another pace is allowed, but it's marked.
 import test_tabs { BrowserTab, css }
-import ./player { answer, go_on, open }
+import ./player { answer, challenge, go_on, open }
 
 with test_tabs
 
@@ -30,11 +30,6 @@ fn play_right(tab: BrowserTab, from: Int = 0, until: Int = 12) {
     answer(tab, label)
     go_on(tab)
   }
-}
-
-fn challenge(tab: BrowserTab) -> List<Text> {
-  tab.click("Challenge a friend")
-  (tab.copied() else "").lines().map(line => "{line}")
 }
 
 fn expect_perfect(tab: BrowserTab, pace: Str, is_replay: Bool) {

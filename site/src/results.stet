@@ -1,10 +1,11 @@
-// The end of a game, with its six knots laid out in full color.
+// The end of a game, with the knots that it reached laid out in full color.
 import icons { Icon }
 import ./addresses
 import ./dye
 import ./game { Game }
 import ./picture { Picture }
 import ./puzzle { Puzzle }
+import ./session
 import ./sharing { ShareButton }
 import ./showing
 import ./words
@@ -14,8 +15,11 @@ pub view Results(game: Game) {
 
   <section class="results">
     <hgroup tabindex="-1" autofocus>
-      <h2>"{game.score()} of {@marks.size}"</h2>
-      <p>{words.rating(game.score())}</p>
+      <h2>"{game.score()} of {game.puzzles.size}"</h2>
+      <p>{words.ending(game)}</p>
+      if game.mode == :climb and session.history.bests.get(game.pace) is some(best) {
+        <p>{words.best_climb(game.pace, best)}</p>
+      }
       if game.is_replay {
         <p>
           <strong>"A replay: you had already seen some of these knots at another pace."</strong>
@@ -24,18 +28,20 @@ pub view Results(game: Game) {
     </hgroup>
     <ol class="sampler">
       for index in 0..@marks.size by 2 {
-        <Swatch puzzle={game.puzzles[index]} marks={@marks[index..index + 2]}/>
+        <Swatch puzzle={game.puzzles[index]} marks={@marks[index..min(index + 2, @marks.size)]}/>
       }
     </ol>
     <p class="muted">"Press a knot to take it apart on the loom."</p>
     <div class="actions">
-      <button class="primary" on.click={addresses.play_fresh(game.pace)}>"Play fresh knots"</button>
+      <button class="primary" on.click={addresses.play_fresh(game.pace, game.mode)}>
+        if game.mode == :climb { "Fresh climb" } else { "Play fresh knots" }
+      </button>
       <ShareButton label="Challenge a friend" message={words.challenge(game)}/>
     </div>
   </section>
 }
 
-// `marks` has the opening question's mark and then the follow-up's.
+// `marks` has the opening question's mark and then the follow-up's, if that was asked.
 view Swatch(puzzle: Puzzle, marks: [Bool]) {
   live strands = showing.all_dyed(puzzle.knot, showing.dyes_in_order(puzzle))
 
@@ -52,7 +58,7 @@ view Swatch(puzzle: Puzzle, marks: [Bool]) {
     </a>
     <p>
       <Mark label={if puzzle.question is :count { "Count" } else { "Pins" }} is_right={marks[0]}/>
-      <Mark label="Junction" is_right={marks[1]}/>
+      if marks.get(1) is some(is_right) { <Mark label="Junction" is_right={is_right}/> }
     </p>
   </li>
 }

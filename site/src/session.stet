@@ -1,6 +1,6 @@
 // The game that's being played in this tab, and the diary that all tabs share.
 import storage
-import ./game { Game, Move, Pace, Seed }
+import ./game { Game, Mode, Move, Pace, Seed }
 import ./saving { Climbs, Games }
 
 live saved_games = storage.slot("ribbons-diary", Games {}, on.outside_change: follow_other_tabs())
@@ -21,9 +21,9 @@ pub var shows_help = false
 pub live is_paused =
   @shows_help and @current is some(game) and game.phase == :looking and game.pace != :study
 
-pub fn open(seed: Seed, pace: Pace) {
-  if @current is some(game) and game.seed == seed and game.pace == pace { return }
-  @current = @history.resume(seed, pace)
+pub fn open(seed: Seed, pace: Pace, mode: Mode) {
+  if @current is some(game) and (game.seed, game.pace, game.mode) == (seed, pace, mode) { return }
+  @current = @history.resume(seed, pace, mode: mode)
 }
 
 pub fn play(move: Move) {

@@ -36,8 +36,10 @@ pub view Welcome() {
         }
       </div>
       <div class="actions">
-        <button class="primary" on.click={addresses.play_today(@pace)}>"Play today’s knots"</button>
-        <button on.click={addresses.play_fresh(@pace)}>"Play fresh knots"</button>
+        <button class="primary" on.click={addresses.play_today(@pace, :game)}>
+          "Play today’s knots"
+        </button>
+        <button on.click={addresses.play_fresh(@pace, :game)}>"Play fresh knots"</button>
       </div>
       <Lately pace={@pace}/>
     </div>
@@ -54,7 +56,7 @@ view Lately(pace: Pace) {
       </span>
     }
     if session.history.unfinished() is some(entry) {
-      <a href={addresses.of_game(entry.seed, entry.pace)}>
+      <a href={addresses.of_game(entry.seed, entry.pace, entry.mode)}>
         "Carry on from knot {entry.guesses.size / 2 + 1}"
       </a>
     }

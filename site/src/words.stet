@@ -1,6 +1,6 @@
 // What the game says.
 import ./diary { Score }
-import ./game { Game }
+import ./game { Game, Pace }
 import ./puzzle { Answer, Puzzle }
 
 pub fn question(puzzle: Puzzle) -> Text {
@@ -62,13 +62,21 @@ pub fn explanation(puzzle: Puzzle) -> Text {
 pub fn ribbons(count: Int) -> Text { count.with_noun("ribbon", "ribbons") }
 
 // Guessing scores about five.
-pub table rating(score: Int) -> Str {
+table rating(score: Int) -> Str {
   12      => "Flawless. The monks of Kells would have kept you."
   10..=11 => "An illuminator’s eye. Hardly a ribbon got past you."
   8..=9   => "A steady scribe. You’re following the thread."
   6..=7   => "A promising apprentice. Try using the knot’s symmetry."
   else    => "The knots won this time. Look for small loops first."
 }
+
+pub fn ending(game: Game) -> Text {
+  left = game.lives_left() else return rating(game.score())
+  if left > 0 { return "You reached the top." }
+  "Your climb ended at the {game.puzzles[game.index].shape.title}."
+}
+
+pub fn best_climb(pace: Pace, best: Int) -> Text { "Your best climb at {pace.title}: {best}" }
 
 fn replay_mark(is_replay: Bool) -> Str {
   if is_replay { " (replay)" } else { "" }
@@ -85,5 +93,6 @@ pub fn challenge(game: Game) -> Text {
   }
 
   result_words = "{game.score()} of {game.puzzles.size} at {game.pace.title}"
-  "How Many Ribbons: {result_words}{replay_mark(game.is_replay)}\n{marks}\n"
+  title = if game.mode == :climb { "How Many Ribbons climb" } else { "How Many Ribbons" }
+  "{title}: {result_words}{replay_mark(game.is_replay)}\n{marks}\n"
 }

@@ -1,0 +1,169 @@
+// Climbs, played on the page. R is a right guess, and W is a wrong one.
+import test_tabs { BrowserTab, css, wait }
+import ./player { answer, challenge, go_on, open }
+import ./puzzle { Puzzle, deal_climb }
+import ./words
+
+with test_tabs
+
+const gaze = "/?climb=77&pace=gaze"
+const glance = "/?climb=77&pace=glance"
+
+fn label(puzzle: Puzzle, letter: u8) -> Text {
+  words.label(puzzle.choices().filter(choice => (choice == puzzle.truth()) == (letter == 'R'))[0])
+}
+
+// Makes each guess and moves on. Returns the lives that each verdict left.
+fn guess(tab: BrowserTab, letters: Str, from: Int = 0, seed: Int = 77) -> ignorable List<Text> {
+  puzzles = deal_climb(seed)
+  var lives = List<Text>()
+  for index, letter in letters.replace(" ", "").bytes {
+    answer(tab, label(puzzles[from + index], letter))
+    lives += tab.texts(css(".lives"))
+    go_on(tab)
+  }
+
+  lives
+}
+
+fn top(tab: BrowserTab) -> List<Text> { tab.texts(css(".play header p")) }
+
+fn summary(tab: BrowserTab) -> List<Text> { tab.texts(css(".results hgroup > *")) }
+
+test "a climb opens with three lives, and a shape's looks get shorter" {
+  set_time_limit(120s)
+  tab = open(gaze)
+  expect top(tab) == ["Knot 1 of 21", "3 lives", "0 right"]
+  for index, briefing in [
+    "Count the separate closed loops. You get 10 seconds.",
+    "It’s the same knot, but the ringed junction changes. You get 10 seconds.",
+    "Follow the ribbon from either pin. You get 8 seconds.",
+    "It’s the same knot, but the ringed junction changes. You get 8 seconds.",
+    "Count the separate closed loops. You get 6 seconds.",
+    "It’s the same knot, but the ringed junction changes. You get 6 seconds.",
+    "Follow the ribbon from either pin. You get 10 seconds.",
+  ] {
+    expect tab.is_visible(briefing)
+    guess(tab, "R", from: index)
+  }
+
+  expect top(tab) == ["Knot 4 of 21", "3 lives", "7 right"]
+  expect tab.count(css(".pips i")) == 6 and tab.count(css(".right:first-child + .current")) == 1
+}
+
+test "a climb's look lasts as long as it says, and the help stops its clock" {
+  set_time_limit(120s)
+  tab = open(glance)
+  tab.press("enter")
+
+  wait(2s)
+  tab.click("How it works")
+  wait(10s)
+  expect tab.count(css("main .trail")) == 0
+  tab.click("Got it")
+  wait(2900ms)
+  expect tab.count(css("main .trail")) == 1
+  wait(200ms)
+  expect tab.is_visible("Time’s up. What’s your best guess?")
+  for key in ["1", "enter"] { tab.press(key) }
+
+  expect top(tab) == ["Knot 1 of 21", "3 lives", "1 right"]
+}
+
+test "the third wrong guess ends a climb, even before a follow-up" {
+  set_time_limit(120s)
+  tab = open(gaze)
+  expect guess(tab, "RWRW") == ["3 lives", "2 lives", "2 lives", "1 life"]
+  answer(tab, "1")
+  expect top(tab) == ["Knot 3 of 21", "0 lives", "2 right"]
+  tab.click("See your score")
+  expect summary(tab)
+    == ["2 of 42", "Your climb ended at the Tablet.", "Your best climb at Gaze: 2"]
+  expect tab.texts(css("h3")) == ["Tablet, 1 ribbon", "Tablet, 2 ribbons", "Tablet, 5 ribbons"]
+  expect tab.texts(css("li:nth-child(2) .mark")) == ["Pins right", "Junction wrong"]
+  expect tab.texts(css("li:nth-child(3) .mark")) == ["Count wrong"]
+  [score, marks, link] = challenge(tab) else panic("not three lines")
+  expect score == "How Many Ribbons climb: 2 of 42 at Gaze" and marks == "◆◇ ◆◇ ◇"
+  expect link.ends_with("?climb=77&pace=gaze")
+  tab.click("Fresh climb")
+  expect top(tab) == ["Knot 1 of 21", "3 lives", "0 right"]
+  expect tab.address() != gaze and tab.address().ends_with("&pace=gaze")
+}
+
+test "a climb reaches the top just if a life is left after its last question" {
+  set_time_limit(5m)
+  (last, score, ending) = each(
+    ("RRR", 42, "You reached the top."),
+    ("RWW", 40, "You reached the top."),
+    ("WWW", 39, "Your climb ended at the Frontispiece."),
+  )
+
+  tab = open(gaze)
+  expect guess(tab, "R".repeat(39)) == List.filled(39, "3 lives")
+  lives = guess(tab, last, from: 39)
+  if score == 42 { expect lives == List.filled(3, "3 lives") }
+  expect summary(tab) == ["{score} of 42", ending, "Your best climb at Gaze: {score}"]
+  expect tab.count(css(".sampler li")) == 21 and tab.count(css(".mark")) == 42
+}
+
+test "neither a reload during the last dye nor another tab saves the last life" {
+  set_time_limit(120s)
+  (first, second) = (open(gaze), open(gaze))
+  guess(first, "WW")
+  for press in ["Look", "Different ribbons"] { first.click(press) }
+
+  wait(500ms)
+  expect first.is_visible("Skip the dye") and first.is_visible("1 life")
+  first.reload()
+  for tab in [first, second] {
+    tab.press("enter")
+    expect summary(tab)
+      == ["0 of 42", "Your climb ended at the Tablet.", "Your best climb at Gaze: 0"]
+    expect not tab.is_visible("Look")
+  }
+}
+
+test "a climb at another pace is a replay and sets no best, and the game of its number isn't one" {
+  set_time_limit(120s)
+  tab = open(gaze)
+  guess(tab, "RWRWW")
+  tab.visit(glance)
+  guess(tab, "RRRRWWW")
+  expect summary(tab) == [
+    "4 of 42",
+    "Your climb ended at the Band.",
+    "A replay: you had already seen some of these knots at another pace.",
+  ]
+  expect challenge(tab)[0] == "How Many Ribbons climb: 4 of 42 at Glance (replay)"
+  tab.visit(gaze)
+  expect summary(tab)
+    == ["2 of 42", "Your climb ended at the Tablet.", "Your best climb at Gaze: 2"]
+  tab.visit("/?game=77&pace=study")
+  for _ in 0..12 {
+    for key in ["enter", "1", "enter", "enter"] { tab.press(key) }
+  }
+
+  expect summary(tab).size == 2 and challenge(tab)[0].ends_with(" of 12 at Study")
+}
+
+test "a climb's address is read as a game's is" {
+  set_time_limit(120s)
+  tab = open("/?climb=77")
+  expect tab.is_visible("Count the separate closed loops. You get 10 seconds.")
+  for address in ["/?climb=abc", "/?climb=100000000", "/?climb=-1"] {
+    tab.visit(address)
+    expect tab.is_visible("Play today’s knots")
+  }
+
+  tab.visit("/?climb=77&game=5")
+  expect tab.is_visible("Knot 1 of 6")
+}
+
+test "a climb can be finished with no room to save it" {
+  set_time_limit(120s)
+  tab = open(gaze)
+  tab.set_storage_full(true)
+  guess(tab, "RWWW")
+  expect summary(tab)
+    == ["1 of 42", "Your climb ended at the Tablet.", "Your best climb at Gaze: 1"]
+}
