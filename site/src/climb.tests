@@ -1,5 +1,5 @@
 // Climbs, played on the page. R is a right guess, and W is a wrong one.
-import test_tabs { BrowserTab, css, wait }
+import test_tabs { BrowserTab, css, open_tab, wait }
 import ./player { answer, challenge, go_on, open }
 import ./puzzle { Puzzle, deal_climb }
 import ./words
@@ -166,4 +166,111 @@ test "a climb can be finished with no room to save it" {
   guess(tab, "RWWW")
   expect summary(tab)
     == ["1 of 42", "Your climb ended at the Tablet.", "Your best climb at Gaze: 1"]
+}
+
+fn lately(tab: BrowserTab) -> List<Text> {
+  tab.click("Play")
+  tab.texts(css(".lately > *"))
+}
+
+test "the first screen starts today's climb or a fresh one, at the chosen pace" {
+  set_time_limit(120s)
+  tab = open("/")
+  for press in ["Study, no clock", "Today’s climb"] { tab.click(press) }
+
+  expect tab.address() == "/?climb=20270301&pace=study" and tab.is_visible("Knot 1 of 21")
+  for press in ["Play", "Study, no clock", "Play today’s knots"] { tab.click(press) }
+
+  expect tab.address() == "/?game=20270301&pace=study" and tab.is_visible("Knot 1 of 6")
+  var seen = Set<Text>()
+  for _ in 0..2 {
+    for press in ["Play", "Glance, 4 to 10 s", "Fresh climb"] { tab.click(press) }
+
+    expect tab.address().starts_with("/?climb=") and tab.address().ends_with("&pace=glance")
+    seen.add(tab.address())
+  }
+
+  expect seen.size == 2
+}
+
+test "a whole shape wins a life back at its verdict, and six in a row across shapes don't" {
+  set_time_limit(120s)
+  tab = open(gaze)
+  expect guess(tab, "WWRRRR").last() == "1 life"
+  expect lately(tab) == ["Carry on climbing from knot 4"]
+  tab.click("Carry on climbing from knot 4")
+  guess(tab, "RRRRR", from: 6)
+  for press in ["Look", "Split one"] { tab.click(press) }
+
+  wait(500ms)
+  expect top(tab) == ["Knot 6 of 21", "1 life", "9 right"]
+  tab.click("Skip the dye")
+  expect top(tab) == ["Knot 6 of 21", "2 lives", "10 right"]
+  go_on(tab)
+  expect guess(tab, "WRRRRR R", from: 12) == List.filled(7, "1 life")
+  guess(tab, "W", from: 19)
+  expect summary(tab)
+    == ["16 of 42", "Your climb ended at the Panel.", "Your best climb at Gaze: 16"]
+  expect tab.count(css(".sampler li")) == 10
+}
+
+test "the best outlasts a worse climb, an unfinished one, and being forgotten" {
+  set_time_limit(10m)
+  tab = open(gaze)
+  guess(tab, "WWRRRR RRRRRR WRRRRR RW")
+  tab.visit("/?climb=78&pace=gaze")
+  guess(tab, "WWW", seed: 78)
+  tab.visit("/?climb=79&pace=gaze")
+  guess(tab, "R".repeat(20), seed: 79)
+  expect lately(tab) == ["Your best climb at Gaze: 16", "Carry on climbing from knot 11"]
+  tab.click("Glance, 4 to 10 s")
+  expect tab.texts(css(".lately > *")) == ["Carry on climbing from knot 11"]
+  for seed in 1..=100 {
+    // With the three climbs, 97 games fill the diary.
+    if seed is 98 | 99 {
+      tab.visit(gaze)
+      expect tab.is_visible("16 of 42") == (seed == 98)
+    }
+
+    tab.visit("/?game={seed}&pace=gaze")
+    tab.click("Look")
+  }
+
+  expect lately(tab) == ["Your best climb at Gaze: 16", "Carry on from knot 1"]
+  tab.visit(gaze)
+  expect top(tab) == ["Knot 1 of 21", "3 lives", "0 right"] and tab.is_visible("Look")
+}
+
+// The page from before there were climbs rewrites this key, with only the fields that it knows.
+test "a tab that still runs the old page sees no climb, and its save costs no life or best" {
+  set_time_limit(120s)
+  tab = open(gaze)
+  guess(tab, "RWRWW")
+  tab.visit("/?climb=78&pace=gaze")
+  guess(tab, "W", seed: 78)
+  expect tab.stored(:local, "ribbons-diary") == `{"entries":[]}`
+  looked_at = `{"seed":78,"pace":"gaze","guesses":[],"has_looked":true}`
+  tab.store(:local, "ribbons-diary", `{"entries":[` + looked_at + `]}`)
+  tab.reload()
+  expect top(tab) == ["Knot 1 of 21", "2 lives", "0 right"]
+  expect lately(tab).first() == "Your best climb at Gaze: 2"
+}
+
+test "a tab that hasn't heard that its climb is over takes no look, and keeps the best" {
+  set_time_limit(120s)
+  elsewhere = open_tab(gaze, browser: "laptop")
+  guess(elsewhere, "RWRWW")
+  tab = open(gaze)
+  tab.store(:local, "ribbons-climbs", elsewhere.stored(:local, "ribbons-climbs"), is_heard: false)
+  tab.click("Look")
+  expect summary(tab)
+    == ["2 of 42", "Your climb ended at the Tablet.", "Your best climb at Gaze: 2"]
+}
+
+test "the help explains the climb" {
+  tab = open("/")
+  tab.click("How it works")
+  for phrase in ["A climb is up to 21", "three lives", "win one back", "Your best climb"] {
+    expect tab.has_text(css("dialog"), phrase)
+  }
 }

@@ -31,6 +31,14 @@ pub view Help(on.close) {
       "splitting it, as in the third picture. The game never asks about those. "
       "So remember where the dye went."
     </p>
+    <p>
+      "A game is six knots. A "
+      <strong>"climb"</strong>
+      " is up to 21, three of each shape from the Tablet to the Frontispiece, and on each shape the "
+      "looks get shorter. You have three lives, and each wrong guess costs one. Get all six "
+      "questions on a shape right to win one back, up to three. Your best climb at each pace is "
+      "kept, unless it was a replay of knots that you’d seen at another."
+    </p>
     <p class="muted">
       <kbd>"Enter"</kbd>
       " moves on, and "

@@ -119,6 +119,33 @@ test "games that were saved before replays were marked stay unmarked, and count 
   }
 }
 
+test "games that were saved before there were climbs keep their scores and marks, and set no best" {
+  set_time_limit(120s)
+  finished = `"guesses":[{"ribbons":3},"split","different","split",{"ribbons":3},"split",`
+    + `"different","split",{"ribbons":5},"split","different","join"],`
+    + `"has_looked":false,"final_score":12}`
+  entries = [
+    `{"seed":77,"pace":"glance","is_replay":true,` + finished,
+    `{"seed":77,"pace":"study","is_replay":false,` + finished,
+  ]
+
+  tab = open("/")
+  tab.store(:local, "ribbons-diary", `{"entries":[` + entries.join(",") + `]}`)
+  tab.reload()
+  expect tab.texts(css(".lately > *")) == ["Your latest scores at Glance: 12 (replay)"]
+  for has_climbed in [false, true] {
+    if has_climbed {
+      tab.visit("/?climb=77&pace=study")
+      answer(tab, "1")
+    }
+
+    tab.visit(study)
+    expect_perfect(tab, "Study", false)
+    tab.visit(glance)
+    expect_perfect(tab, "Glance", true)
+  }
+}
+
 test "a replay is marked even when there's no room to save it" {
   set_time_limit(120s)
   tab = open(study)

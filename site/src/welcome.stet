@@ -41,6 +41,10 @@ pub view Welcome() {
         </button>
         <button on.click={addresses.play_fresh(@pace, :game)}>"Play fresh knots"</button>
       </div>
+      <div class="actions">
+        <button on.click={addresses.play_today(@pace, :climb)}>"Today’s climb"</button>
+        <button on.click={addresses.play_fresh(@pace, :climb)}>"Fresh climb"</button>
+      </div>
       <Lately pace={@pace}/>
     </div>
   </section>
@@ -55,9 +59,11 @@ view Lately(pace: Pace) {
         "Your latest scores at {pace.title}: {scores[..min(scores.size, 5)].map(words.score).join(", ")}"
       </span>
     }
+    if session.history.bests.get(pace) is some(best) { <span>{words.best_climb(pace, best)}</span> }
     if session.history.unfinished() is some(entry) {
+      verb = if entry.mode == :climb { "Carry on climbing" } else { "Carry on" }
       <a href={addresses.of_game(entry.seed, entry.pace, entry.mode)}>
-        "Carry on from knot {entry.guesses.size / 2 + 1}"
+        "{verb} from knot {entry.guesses.size / 2 + 1}"
       </a>
     }
   </p>
