@@ -76,7 +76,7 @@ test "five chips with their words leave the knot and the next button in the wind
 
 test "nothing breaks when the page is used at random" {
   set_time_limit(5m)
-  tab = open_tab(each("/", "/?game=3&pace=glance", "/?loom="))
+  tab = open_tab(each("/", "/?game=3&pace=glance", "/?climb=3&pace=glance", "/?loom="))
   tab.set_frame_rate(4)
   tab.run_random_steps(60)
 }

@@ -274,3 +274,25 @@ test "the help explains the climb" {
     expect tab.has_text(css("dialog"), phrase)
   }
 }
+
+test "in a small window, every look shows the whole knot and all its answers" {
+  set_time_limit(5m)
+  (width, height) = each((320, 400), (560, 470), (700, 400))
+  tab = open(glance)
+  tab.resize(width, height)
+  for puzzle in deal_climb(77) {
+    tab.click("Look")
+    for box in tab.bounding_boxes(css(".picture > .ribbons, .choices button")) {
+      expect 0.0 <= box.x <= F64(width) - box.width and 0.0 <= box.y <= F64(height) - box.height
+    }
+
+    for box in tab.bounding_boxes(css(".play header p")) {
+      expect 0.0 <= box.x <= F64(width) - box.width
+    }
+
+    tab.click(label(puzzle, 'R'))
+    for _ in 0..2 { tab.press("enter") }
+  }
+
+  expect tab.is_visible("42 of 42") and not tab.overflows_horizontally(css("html"))
+}

@@ -7,7 +7,7 @@ import test_tabs { css }
 import ./draft
 import ./grid { Junction, Segment }
 import ./player { answer, go_on }
-import ./puzzle { Puzzle, deal }
+import ./puzzle { Puzzle, deal, deal_climb }
 import ./words
 
 const recorded: [u8] = embed "seeds.txt"
@@ -46,6 +46,13 @@ test "a hundred more seeds deal what they always have" {
   seeds = List.filled_by(100, index => 1 + index * 204_751)
   expect codec.hex(sha256.sha256(transcript(seeds)))
     == "1d2bd5150f70a2dd2fb464eef99d471c303cd0a0b500c54dc4b88ae0fb80c412"
+}
+
+test "thirty climbs deal what they always have" {
+  set_time_limit(5m)
+  climbs = List.filled_by(30, index => deal_climb(index * 3_448_275).map(describe).join("\n"))
+  expect codec.hex(sha256.sha256(climbs.join("\n")))
+    == "72396c0ddcee62562bf2d603b637bcd34c16bffab4d52bd9363a125edb1b4bc8"
 }
 
 // The tests above run as native code, and the page runs as JavaScript.

@@ -146,11 +146,9 @@ fn judge_change(tab: BrowserTab, was: [List<Stroke>], now: [List<Stroke>]) -> Te
   if now.size > was.size { "Split one" } else { "Joined two" }
 }
 
-test "someone who follows the drawn ribbons gets every question right" {
-  set_time_limit(5m)
-  tab = open("/?game={each(20270301, 0, 1, 2, 3, 4, 5, 99_999_999)}")
+fn answer_from_the_drawing(tab: BrowserTab, knots: Int) {
   var last = List<List<Stroke>>()
-  for index in 0..12 {
+  for index in 0..2 * knots {
     expect ribbons(tab).is_empty()
     tab.click("Look")
     expect tab.count(css(".dyed, .breaks, .tally")) == 0
@@ -168,10 +166,22 @@ test "someone who follows the drawn ribbons gets every question right" {
 
     tab.click("Skip the dye")
     expect tab.texts(css(".score")) == ["{index + 1} right"]
-    expect tab.texts(css(".round")) == ["Knot {index / 2 + 1} of 6"]
+    expect tab.texts(css(".round")) == ["Knot {index / 2 + 1} of {knots}"]
     last = loops
     go_on(tab)
   }
+}
+
+test "someone who follows the drawn ribbons gets every question right" {
+  set_time_limit(5m)
+  answer_from_the_drawing(open("/?game={each(20270301, 0, 1, 2, 3, 4, 5, 99_999_999)}"), 6)
+}
+
+test "someone who follows the drawn ribbons reaches the top of a climb" {
+  set_time_limit(5m)
+  tab = open("/?climb={each(20270301, 99_999_999)}")
+  answer_from_the_drawing(tab, 21)
+  expect tab.is_visible("You reached the top.")
 }
 
 // These have what the designer never weaves, such as bare rings and long runs of bends.
