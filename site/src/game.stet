@@ -124,6 +124,9 @@ pub fn Game.has_looked(self) -> Bool { @phase is :looking | :covered }
 pub fn Game.has_finished(self) -> Bool { would_finish(@mode, @puzzles, @guesses) }
 
 fn would_finish(mode: Mode, puzzles: [Puzzle], guesses: [Answer]) -> Bool {
+  proved require every puzzle in puzzles { is_fair(puzzle) }
+  claim result == is_finished(mode, puzzles, guesses)
+
   guesses.size >= puzzles.size or (mode == :climb and lives.left(marks_of(puzzles, guesses)) == 0)
 }
 
@@ -132,7 +135,12 @@ pub fn Game.mark_as_replay(edit self) { @is_replay = true }
 // Puts the game where it was left elsewhere. A timed look that was started counts as used up.
 pub fn Game.restore(edit self, guesses: [Answer], has_looked: Bool, is_replay: Bool) {
   var size = 0
-  while size < guesses.size and not would_finish(@mode, @puzzles, guesses[..size]) { size += 1 }
+  while size < guesses.size and not would_finish(@mode, @puzzles, guesses[..size]) {
+    invariant 0 <= size <= min(guesses.size, @puzzles.size)
+    invariant every fewer in 0..size { not is_finished(@mode, @puzzles, guesses[..fewer]) }
+
+    size += 1
+  }
 
   is_over = would_finish(@mode, @puzzles, guesses[..size])
   @is_replay = is_replay
@@ -224,6 +232,7 @@ pub fn can_be_won(seed: Seed, pace: Pace, mode: Mode) -> Bool {
     game.play(:look)
     game.play(:guess(truth))
     game.play(:judge)
+    prove true_marks(game.puzzles, game.guesses).count(mark => not mark) == 0
     game.play(:next)
   }
 

@@ -7,6 +7,9 @@ pub const questions_per_shape = 6
 pub spec fn lives_after(marks: [Bool]) -> Int {
   claim 0 <= result <= 3
 
+  // Nothing but a wrong guess costs a life, and none costs more than one.
+  claim result >= 3 - marks.count(mark => not mark)
+
   is_right = marks.last() else return 3
   before = lives_after(marks[..marks.size - 1])
   if before == 0 { return 0 }
@@ -20,6 +23,11 @@ pub fn left(marks: [Bool]) -> Int {
 
   var lives = most_lives, has_slipped = false
   for index, is_right in marks {
+    invariant lives == lives_after(marks[..index])
+    invariant if lives > 0 and index % 6 != 0 {
+      has_slipped == any i in index / 6 * 6..index { not marks[i] }
+    }
+
     if index % questions_per_shape == 0 { has_slipped = false }
     if lives == 0 { continue }
     if not is_right {
