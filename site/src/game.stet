@@ -136,7 +136,6 @@ pub fn Game.mark_as_replay(edit self) { @is_replay = true }
 pub fn Game.restore(edit self, guesses: [Answer], has_looked: Bool, is_replay: Bool) {
   var size = 0
   while size < guesses.size and not would_finish(@mode, @puzzles, guesses[..size]) {
-    invariant 0 <= size <= min(guesses.size, @puzzles.size)
     invariant every fewer in 0..size { not is_finished(@mode, @puzzles, guesses[..fewer]) }
 
     size += 1

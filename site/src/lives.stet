@@ -23,6 +23,7 @@ pub fn left(marks: [Bool]) -> Int {
 
   var lives = most_lives, has_slipped = false
   for index, is_right in marks {
+    // The loop keeps step with the rule, and remembers whether this shape has had a wrong guess.
     invariant lives == lives_after(marks[..index])
     invariant if lives > 0 and index % 6 != 0 {
       has_slipped == any i in index / 6 * 6..index { not marks[i] }
