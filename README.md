@@ -14,11 +14,12 @@ It's written in Stet, whose pages are experimental. It has been tried only in Ch
 ## The climb
 A climb goes on for as long as your eye holds out. The first screen offers today's and a fresh one, and its address is like `?climb=77&pace=gaze`. A number always deals the same climb, which is unrelated to the game with that number.
 - There are 21 knots, three each of Tablet, Band, Cross, Panel, Border, Carpet page and Frontispiece. Counting and pins take turns, and each knot has its follow-up, which makes 42 questions.
-- No knot comes twice, not even as another knot's follow-up.
+- No knot comes twice, not even as another knot's follow-up. A mirror image counts as another knot.
 - At Glance, a shape's second knot gets 4, 4, 6, 7, 8, 10 and 11 seconds, in that order. Its first gets a second more and its third a second less, and a follow-up gets the same as its knot. Gaze doubles these, and Study has no clock. The times on the first screen's pace buttons are a game's.
 - You start with three lives, and each wrong guess costs one. Getting all six questions on one shape right gives one back, up to three. Lives change with the verdict, and follow from the guesses alone.
 - The climb is finished by the guess that loses the last life, or by the 42nd, and then takes no more looks or guesses. You've reached the top if a life is left.
 - Your best at a pace is the highest score of a finished climb that wasn't a replay, even if that's 0. It never falls, and it lasts after the climb is forgotten.
+- The pips at the top are for the six questions on the shape that you're on.
 - A climb counts among the last 100 games, but isn't listed in the latest scores. Looks, dye, keys, the help, reloads, tabs and replays work as in a game.
 
 ## Replays
@@ -32,7 +33,7 @@ The same knots at another pace are another game, and you may play it. It becomes
 
 ## Where the brief was open
 - A junction can change in a way that neither splits nor joins. Follow-ups never do, but the help and the loom show it.
-- Pins are never put on a knot of one ribbon. It has its follow-up, which can only be a split and is scored, so every game is out of 12.
+- Pins are never put on a knot of one ribbon. It has its follow-up, which can only be a split and is scored, so every game is out of 12, and every climb out of 42.
 - The look is short at Glance and at Gaze, which is the default. Study has no clock, for those who need longer.
 
 ## The rules, and how they're kept
@@ -41,17 +42,20 @@ The same knots at another pace are another game, and you may play it. It becomes
 - A ribbon's crossings go over and under by turns all the way round, and each crossing has just one strand on top (alternation.stet, weave.stet).
 - A ribbon's curves meet end to end, its overpasses are just the crossings where it's on top, and a pin's place is exactly on its curve (curves.stet, paths.stet). Turning those into SVG is only tested.
 
-**Checked on every call.** A search proposes these and tests them. It's proved that every game that's dealt has only what passed (puzzle.stet), but not that the search ends.
+**Checked on every call.** A search proposes these and tests them. It's proved that every game and climb that's dealt has only what passed (puzzle.stet), but not that the search ends.
 - A knot to count has 1 to 5 ribbons.
 - The second pin has two places on the knot, one on the first pin's ribbon and one off it. They're exactly the same straight-line distance from the first, which is at least two tiles. A coin picks between them once the search is over, and it's proved that this changes the answer and not the distance. Tossing that coin is only tested.
 - A follow-up changes one junction of the knot just before it, and leaves one ribbon more for a split or one fewer for a join. That it leaves the other ribbons alone is only tested.
+- No knot comes twice in a climb.
 
-**Proved,** for any seed whose search ends (puzzle.stet, game.stet):
-- A game is six knots, each with its follow-up, and counting and pins take turns.
+**Proved,** for any seed whose search ends (puzzle.stet, game.stet, lives.stet). From here on, what's said of a game goes for a climb too, unless it gives a number:
+- A game is six knots and a climb is 21, each with its follow-up, and counting and pins take turns.
 - Each question has just one right answer, which comes from the traced ribbons and is among its choices. The choices and their order depend only on the kind of question.
 - A look, a guess or any other move is always made at its proper time, and does nothing at any other. So every game can be played to its end, and won.
 - Each question takes one guess, and there's no going back to the look. The dye and the verdict come only after the guess.
 - The marks and the score count just the right guesses, leaving out one that's still being dyed.
+- A climb's lives are what the rule above gives for those same guesses. They're from 0 to 3, and nothing but a wrong guess costs one.
+- A climb is finished by just the guess that loses its last life or answers its last question, and no question comes up after that.
 
 **Proved** of what's saved, whatever the diary holds and however far behind a tab is (diary.stet):
 - Each look and guess goes into the diary as it's made, and the last guess brings the true score.
@@ -59,26 +63,31 @@ The same knots at another pace are another game, and you may play it. It becomes
 - A question that the diary shows as guessed takes no other guess, and one that it shows as looked at gets no other timed look.
 - A game that's opened afresh has just its saved guesses, and their mark.
 - A guess makes a replay just when the diary shows a look at that knot at another pace, and nothing else makes one. A replay stays one while it's remembered, and a finished game never becomes one.
+- A game that the diary shows as finished takes no more looks or guesses.
+- The best climb at a pace never falls. It changes only to the score of a finished climb at that pace that's no replay, and each such climb leaves it at least that high.
 
-The compiler checks that every move and mark goes through the diary, and that only `session.play` saves (app.stet). That this hands the diary to the browser and back is only tested. The rules hold only of what the browser keeps: it may be full, cleared or killed, and if two tabs save within a few milliseconds, it may lose one.
+The compiler checks that every move and mark goes through the diary, and that only `session.play` saves (app.stet). That this splits the diary in two, hands it to the browser and puts it together again is only tested. The rules hold only of what the browser keeps: it may be full, cleared or killed, and if two tabs save within a few milliseconds, it may lose one.
 
 **Only tested:**
-- The drawing. Tests read the SVG paths back through eight whole games, and for random breaks in every shape. They check that the paths close, alternate and have every segment once, and they answer every question from them.
-- That the screen follows the game, and shows the knot and its dye only when it should.
+- The drawing. Tests read the SVG paths back through eight whole games and two climbs, and for random breaks in every shape. They check that the paths close, alternate and have every segment once, and they answer every question from them.
+- That the screen follows the game, with a climb's lives and best, and shows the knot and its dye only when it should.
 - That a ribbon turns the right way at each break. Answers are compared with a second way of finding ribbons, which doesn't trace.
-- That the coin is fair, so that no cutoff on the pins' distance does much better than chance in any of the three shapes that have pins.
-- That a seed always deals the same knots. Three games are on record in seeds.txt and are played on the page, and 100 more are kept as a hash.
-- That the searches finish. They have no limit, so a test weaves every count and follow-up in every shape. Symmetry rules out some counts in some shapes, so a new shape has to pass it.
+- That the coin is fair, so that no cutoff on the pins' distance does much better than chance in any of the seven shapes.
+- That a seed always deals the same knots. Three games are on record in seeds.txt and are played on the page, and 100 more are kept as a hash, as are 30 climbs.
+- That a climb's answers are as even as a game's, and unrelated to the game with its number.
+- That the searches finish. They have no limit, so a test weaves every count and follow-up in every shape, in enough ways that a climb can't run out. Symmetry rules out some counts in some shapes, so a new shape has to pass it.
 - That a replay's mark appears in its results, its challenge and the list of scores.
 - That a timed look shows the knot for its allotted time in all, to within a frame, however often the help or another screen interrupts it. The tests' clock is simulated, and drawing takes no time on it.
 - That the help's words agree with what changing a junction does.
-- The clock, the dye, the keys, links, the list of scores and the loom.
+- How long each look is, the clock, the dye, the keys, links, the list of scores and the loom.
 - That each look shows the whole knot and its answers, in windows down to 320 by 400.
 
 ## Other things that it does
 - Counts from 1 to 5 are equally likely. A knot with pins has 2 to 5. A follow-up that turns a break into a crossing leans toward a join, and that stays so that every seed keeps its knots.
 - The clock stops while the tab is hidden, another screen is up or the help is open. During a timed look the help also covers the knot and its close-ups, and closing it brings them back with the time that was left. Reloading or opening another game during a timed look uses it up.
-- The browser remembers the last 100 games, each by its seed and pace. Opening one again carries on with it, or shows its score. The first screen offers to carry on with only the latest, and a reload after a guess goes on to the next question.
+- The browser remembers the last 100 games and climbs, each by its seed and pace. Opening one again carries on with it, or shows its score. The first screen offers to carry on with only the latest, and a reload after a guess goes on to the next question.
+- Climbs and bests are saved under a key of their own, so a tab that still runs the page from before them can't harm them.
+- All 21 knots of a climb are woven when it's opened, which takes about half a second, and sometimes two.
 - Tabs that have the same game open keep in step. A timed look goes to the tab that started it, either tab may then answer, and a guess in one moves the others on.
 - Knots aren't saved, so a change to how they're dealt would change what old links and saved games show. seeds.tests fails if that happens to one of its games.
 - With reduced motion, the dye arrives at once. Pressing a ribbon's chip shows it alone.
@@ -93,9 +102,9 @@ It's all in site/src.
 |-|-|
 | The weave | grid, weave, knot, alternation |
 | Making questions | shapes, designer, pins, change, puzzle |
-| Other rules | game, diary, draft, words |
+| Other rules | game, lives, diary, draft, words |
 | Geometry and dye | curves, paths, dye, showing |
-| State | session, addresses, keyboard, frames |
+| State | session, saving, addresses, keyboard, frames |
 | Screens | app, welcome, play, results, loom, help |
 | Their parts | picture, markers, stage, tally, handles, sharing |
 
