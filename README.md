@@ -31,6 +31,13 @@ The same knots at another pace are another game, and you may play it. It becomes
 - Games that were saved before replays were marked have no mark, and their knots count as shown.
 - The page knows only the last 100 games in this browser. Knots that were seen before those, or in another browser, make no replay.
 
+## Clearing the history
+Whenever the first screen shows latest scores or an offer to carry on, **Clear history** follows them. It asks first, and Cancel or Escape changes nothing.
+- Clear empties the latest scores at every pace, including those beyond the five shown. The offer goes too, and no older one takes its place. A first screen in another tab follows.
+- A cleared score never returns to the list, and clearing never changes a best climb or the chosen pace.
+- A game that's finished afterwards starts a new list, even if it was begun before. The next Look or guess brings an offer as usual.
+- Clearing takes games off the first screen, but the browser still remembers them. So it gives back no look, guess or life, their knots still count as shown for replays, and a cleared game's address still carries on with it or shows its results.
+
 ## Where the brief was open
 - A junction can change in a way that neither splits nor joins. Follow-ups never do, but the help and the loom show it.
 - Pins are never put on a knot of one ribbon. It has its follow-up, which can only be a split and is scored, so every game is out of 12, and every climb out of 42.
