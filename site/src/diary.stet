@@ -20,10 +20,12 @@ pub data Entry {
 pub data Score { points: Int, is_replay: Bool }
 
 // The game that was played most recently comes first. `bests` has each pace's best climb, which
-// outlasts its entry.
+// outlasts its entry. `cleared` has the entries as they were when the history was last cleared, so
+// a game that's been played since no longer matches its copy there.
 pub type Diary {
   pub readonly entries: List<Entry> = [],
   pub readonly bests: Map<Pace, Int> = Map(),
+  pub readonly cleared: List<Entry> = [],
 }
   claim every method {
     keeps_progress(old self, self) and keeps_marks(old self, self) and keeps_bests(old self, self)
@@ -266,8 +268,7 @@ fn Diary.record(edit self, game: Game) {
   proved require game.is_replay or not saved(self, game.seed, game.pace, game.mode).is_replay
   claim is_latest(self, game)
 
-  if @find(game) is some(at) { @entries.remove(at) }
-  @entries.insert(0, Entry {
+  entry = Entry {
     seed: game.seed,
     pace: game.pace,
     guesses: game.guesses,
@@ -275,9 +276,14 @@ fn Diary.record(edit self, game: Game) {
     final_score: game.final_score(),
     is_replay: game.is_replay,
     mode: game.mode,
-  })
+  }
 
+  if @find(game) is some(at) { @entries.remove(at) }
+  @entries.insert(0, entry)
   @entries.truncate(most_entries)
+
+  // A game that was cleared and then forgotten may be played again in just the same way.
+  @cleared.retain(other => other != entry)
   if game.mode == :climb and not game.is_replay and game.final_score() is some(score) {
     @bests[game.pace] = max(score, @bests.get(game.pace) else score)
   }
@@ -298,13 +304,18 @@ pub fn peek_and_guess(edit diary: Diary, peeking: Game, scoring: Game, answer: A
   diary.play(scoring, :guess(answer))
 }
 
+// Takes every game off the first screen. The entries stay, since forgetting them would give back
+// their looks and guesses, and let knots that have been seen pass for new.
+pub fn Diary.clear(edit self) { @cleared = @entries }
+
 pub fn Diary.unfinished(self) -> Entry? {
   latest = try @entries.first()
-  if latest.final_score is none { latest } else { none }
+  if latest.final_score is none and not @cleared.has(latest) { latest } else { none }
 }
 
 pub fn Diary.scores(self, pace: Pace) -> List<Score> {
-  @entries.filter(entry => entry.mode == :game and entry.pace == pace).filter_map(entry => {
+  @entries.filter_map(entry => {
+    if entry.mode != :game or entry.pace != pace or @cleared.has(entry) { return none }
     Score { points: try entry.final_score, is_replay: entry.is_replay }
   })
 }

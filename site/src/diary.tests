@@ -287,3 +287,72 @@ test "however three tabs share a climb, its lives, its end and the best follow f
     expect diary.bests.has(:glance)
   }
 }
+
+fn finish(edit diary: Diary, seed: Seed, pace: Pace) -> ignorable Game {
+  var game = diary.resume(seed, pace)
+  while game.phase != :over { game = diary.play(game, offered(game, 0)) }
+
+  game
+}
+
+fn points(diary: Diary, pace: Pace) -> List<Int> { diary.scores(pace).map(score => score.points) }
+
+test "a cleared game that's been forgotten counts as new, even if it's played just as before" {
+  var diary = Diary {}
+  score = finish(edit diary, 5, :gaze).score()
+  _ = diary.play(diary.resume(6, :gaze), :look)
+  diary.clear()
+  diary = Diary { ..diary, entries: [] }
+  _ = diary.play(diary.resume(6, :gaze), :look)
+  expect diary.unfinished()?.seed == 6
+  finish(edit diary, 5, :gaze)
+  expect points(diary, :gaze) == [score]
+}
+
+type Visit = press(Place, is_second_tab: Bool, Presses) | clear | forget(Place)
+type Visits = List<Visit> where it.size <= 16
+
+// The model keeps the list and the offer by themselves, and just throws them away. `uncleared` gets
+// the same moves and is never cleared. No tab hears of a save until it makes a move.
+test "the first screen has just what's been played since it was cleared, and play is unaffected" (
+  visits: Visits,
+) {
+  set_time_limit(5m)
+  var diary = Diary {}, uncleared = Diary {}
+  unplayed = List.filled_by(4, place => diary.resume(5 + place / 3, Pace.all[place % 3]))
+  var tabs = unplayed.map(game => [game, game]), listed = List<(Int, Int)>()
+  var offer: Int? = none
+  for visit in visits {
+    match visit {
+      :press(place, is_second_tab, presses) => for _ in 0..presses {
+        edit game = tabs[place][if is_second_tab { 1 } else { 0 }]
+        (move, was) = (offered(game, 0), copy uncleared)
+        expected = uncleared.play(game, move)
+        game = diary.play(game, move)
+        expect game == expected
+        if uncleared == was { continue }
+        offer = if game.has_finished() { none } else { place }
+        if game.final_score() is some(score) { listed.insert(0, (place, score)) }
+      }
+      :clear => {
+        diary.clear()
+        listed.clear()
+        offer = none
+      }
+      // Only an older game is ever pushed out, so the latest stays.
+      :forget(place) => if diary.find(unplayed[place]) is some(at) and at > 0 {
+        diary.entries.remove(at)
+        uncleared.entries.remove(at)
+        listed.retain(((other, _)) => other != place)
+      }
+    }
+
+    expect diary.entries == uncleared.entries
+    expect diary.unfinished().map(entry => (entry.seed, entry.pace))
+      == offer.map(place => (unplayed[place].seed, unplayed[place].pace))
+    for pace in Pace.all {
+      expect points(diary, pace)
+        == listed.filter(((place, _)) => unplayed[place].pace == pace).map(it => it.1)
+    }
+  }
+}
