@@ -33,8 +33,8 @@ pub type Diary {
 
 pub Entry is Json
 
-pub fn Diary.new(take entries: List<Entry>, take bests: Map<Pace, Int>) -> Diary {
-  Diary { entries, bests }
+pub fn Diary.new(take entries: List<Entry>, take bests: Map<Pace, Int>, take cleared: List<Entry>) -> Diary {
+  Diary { entries, bests, cleared }
 }
 
 spec fn position(diary: Diary, seed: Seed, pace: Pace, mode: Mode) -> Int? {

@@ -1,6 +1,6 @@
-// The diary is saved in two parts. A tab may still be running a page from before there were climbs,
-// and if it found them among the games, its next save would turn them into games and drop the
-// bests.
+// The diary is saved in three parts, since a tab may still be running an older page, whose saves
+// drop what it doesn't know. If they shared a part with the games, such a save would turn climbs
+// into games, lose the bests and bring cleared scores back.
 import json { Json }
 import ./diary { Diary, Entry }
 import ./game { Pace }
@@ -10,12 +10,14 @@ pub data Games { entries: List<Entry> = [] }
 // `place` is the entry's position in the diary.
 pub data Climb { place: Int, entry: Entry }
 pub data Climbs { entries: List<Climb> = [], bests: Map<Pace, Int> = Map() }
+pub data Cleared { entries: List<Entry> = [] }
 
 pub Games is Json
 pub Climb is Json
 pub Climbs is Json
+pub Cleared is Json
 
-pub fn split(whole: Diary) -> (Games, Climbs) {
+pub fn split(whole: Diary) -> (Games, Climbs, Cleared) {
   var games = Games {}, climbs = Climbs { bests: whole.bests }
   for place, entry in whole.entries {
     if entry.mode == :climb {
@@ -25,15 +27,15 @@ pub fn split(whole: Diary) -> (Games, Climbs) {
     }
   }
 
-  (games, climbs)
+  (games, climbs, Cleared { entries: whole.cleared })
 }
 
-// One part may have been saved or lost without the other, so a place can be past the end.
-pub fn join(games: Games, climbs: Climbs) -> Diary {
+// One part may have been saved or lost without the others, so a place can be past the end.
+pub fn join(games: Games, climbs: Climbs, cleared: Cleared) -> Diary {
   var entries = games.entries
   for climb in climbs.entries {
     entries.insert(climb.place.clamp(0, entries.size), climb.entry)
   }
 
-  Diary(entries, climbs.bests)
+  Diary(entries, climbs.bests, cleared.entries)
 }

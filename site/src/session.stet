@@ -1,14 +1,16 @@
 // The game that's being played in this tab, and the diary that all tabs share.
 import storage
 import ./game { Game, Mode, Move, Pace, Seed }
-import ./saving { Climbs, Games }
+import ./saving { Cleared, Climbs, Games }
 
 live saved_games = storage.slot("ribbons-diary", Games {}, on.outside_change: follow_other_tabs())
 
 live saved_climbs =
   storage.slot("ribbons-climbs", Climbs {}, on.outside_change: follow_other_tabs())
 
-pub live history = saving.join(@saved_games.value, @saved_climbs.value)
+live saved_cleared = storage.slot("ribbons-cleared", Cleared {})
+
+pub live history = saving.join(@saved_games.value, @saved_climbs.value, @saved_cleared.value)
 
 pub var current: Game? = none
 
@@ -29,16 +31,21 @@ pub fn open(seed: Seed, pace: Pace, mode: Mode) {
 pub fn play(move: Move) {
   game = @current else return
   if game.phase == :ready { @looked = 0s }
-
-  // Another tab may have saved, without this one having heard yet.
-  @saved_games.read_again()
-  @saved_climbs.read_again()
+  read_again()
   var diary = copy @history
   @current = diary.play(game, move)
   if diary == @history { return }
-  (games, climbs) = saving.split(diary)
+  (games, climbs, cleared) = saving.split(diary)
+  @saved_cleared.set(cleared)
   @saved_climbs.set(climbs)
   @saved_games.set(games)
+}
+
+// Another tab may have saved, without this one having heard yet.
+fn read_again() {
+  @saved_games.read_again()
+  @saved_climbs.read_again()
+  @saved_cleared.read_again()
 }
 
 fn follow_other_tabs() {
