@@ -29,6 +29,8 @@ main {
 .actions button { min-height: 2.75rem; padding-inline: 1rem; font-size: 1.05rem }
 .actions button:not(.primary) { border: 1px solid var(--gold); background: var(--paper) }
 
+dialog { background: var(--paper) }
+
 .segmented { background: color-mix(in oklab, var(--gold) 14%, var(--background)) }
 
 @keyframes appear { from { opacity: 0 } }

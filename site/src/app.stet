@@ -1,4 +1,5 @@
 import site
+import widgets/dialog
 import widgets/toasts
 import ./addresses
 import ./diary { Diary }
@@ -20,7 +21,11 @@ claim never uses Game.mark_as_replay except [Diary.play]
 claim never uses Game.restore except [Diary.catch_up]
 claim never uses Game.new except [Diary.resume]
 claim never uses Diary.new except [saving.join]
-claim never uses Storage.set except [session.play]
+claim never uses Storage.set except [session.play, session.clear_history]
+
+// The history is cleared only once the player has agreed.
+claim never uses Diary.clear except [session.clear_history]
+claim before session.clear_history() { dialog.confirm returned true }
 
 view Page() {
   <div class="page" on.keydown={keyboard.press(event)}>
@@ -32,6 +37,7 @@ view Page() {
         :game(seed, pace, mode) => <GameScreen seed={seed} pace={pace} mode={mode}/>
       }
     </main>
+    <dialog.ConfirmDialog/>
     <toasts.ToastList/>
   </div>
 }

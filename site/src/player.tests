@@ -32,6 +32,29 @@ pub fn finish_with_nine_right(tab: BrowserTab) {
   }
 }
 
+// These are game 77's.
+const right_answers: List<Text> = [
+  "3",
+  "Split one",
+  "Different ribbons",
+  "Split one",
+  "3",
+  "Split one",
+  "Different ribbons",
+  "Split one",
+  "5",
+  "Split one",
+  "Different ribbons",
+  "Joined two",
+]
+
+pub fn play_right(tab: BrowserTab, from: Int = 0, until: Int = 12) {
+  for label in right_answers[from..until] {
+    answer(tab, label)
+    go_on(tab)
+  }
+}
+
 pub fn challenge(tab: BrowserTab) -> List<Text> {
   tab.click("Challenge a friend")
   (tab.copied() else "").lines().map(line => "{line}")

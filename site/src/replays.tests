@@ -1,6 +1,6 @@
 // Playing knots that have been seen at another pace is allowed, but it's marked.
 import test_tabs { BrowserTab, css }
-import ./player { answer, challenge, go_on, open }
+import ./player { answer, challenge, open, play_right }
 
 with test_tabs
 
@@ -8,29 +8,7 @@ const glance = "/?game=77&pace=glance"
 const gaze = "/?game=77&pace=gaze"
 const study = "/?game=77&pace=study"
 
-const right_answers: List<Text> = [
-  "3",
-  "Split one",
-  "Different ribbons",
-  "Split one",
-  "3",
-  "Split one",
-  "Different ribbons",
-  "Split one",
-  "5",
-  "Split one",
-  "Different ribbons",
-  "Joined two",
-]
-
 const replay_sentence = "A replay: you had already seen some of these knots at another pace."
-
-fn play_right(tab: BrowserTab, from: Int = 0, until: Int = 12) {
-  for label in right_answers[from..until] {
-    answer(tab, label)
-    go_on(tab)
-  }
-}
 
 fn expect_perfect(tab: BrowserTab, pace: Str, is_replay: Bool) {
   mark = if is_replay { " (replay)" } else { "" }

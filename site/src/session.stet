@@ -41,6 +41,15 @@ pub fn play(move: Move) {
   @saved_games.set(games)
 }
 
+// This saves only what's been cleared, so it can't write over a game or a best.
+pub fn clear_history() {
+  read_again()
+  var diary = copy @history
+  diary.clear()
+  (_, _, cleared) = saving.split(diary)
+  @saved_cleared.set(cleared)
+}
+
 // Another tab may have saved, without this one having heard yet.
 fn read_again() {
   @saved_games.read_again()

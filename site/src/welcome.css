@@ -17,7 +17,9 @@ hgroup p { margin-top: 0.5em; font-size: max(0.75rem, var(--tile) * 0.32); font-
 .start > p { margin: 0 }
 .segmented button { flex-direction: column; gap: 0; height: auto; padding: 0.3rem 1.1rem; font-size: 1rem }
 
-.lately { display: flex; flex-wrap: wrap; justify-content: center; gap: 0 1.5rem; font-size: 0.9rem }
+.history, .lately { display: flex; flex-wrap: wrap; justify-content: center; gap: 0 1.5rem; margin: 0; font-size: 0.9rem }
+.history { outline: none }
+.history button { color: var(--muted-foreground); font-size: inherit }
 
 @media (orientation: portrait) and (max-width: 40rem) {
   .welcome { grid-template-rows: minmax(28rem, 1fr) auto; gap: 0.75rem }

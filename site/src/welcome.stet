@@ -1,5 +1,6 @@
 // The first screen, whose title is framed by a border that dyes itself.
 import random
+import widgets/dialog
 import ./addresses
 import ./designer { design }
 import ./dye { Strand }
@@ -52,21 +53,39 @@ pub view Welcome() {
 
 view Lately(pace: Pace) {
   scores = session.history.scores(pace)
+  offer = session.history.unfinished()
 
-  <p class="lately">
-    if not scores.is_empty() {
-      <span>
-        "Your latest scores at {pace.title}: {scores[..min(scores.size, 5)].map(words.score).join(", ")}"
-      </span>
+  // This takes the focus when the button goes.
+  <div class="history" tabindex="-1">
+    <p class="lately">
+      if not scores.is_empty() {
+        <span>
+          "Your latest scores at {pace.title}: {scores[..min(scores.size, 5)].map(words.score).join(", ")}"
+        </span>
+      }
+      if session.history.bests.get(pace) is some(best) {
+        <span>{words.best_climb(pace, best)}</span>
+      }
+      if offer is some(entry) {
+        verb = if entry.mode == :climb { "Carry on climbing" } else { "Carry on" }
+        <a href={addresses.of_game(entry.seed, entry.pace, entry.mode)}>
+          "{verb} from knot {entry.guesses.size / 2 + 1}"
+        </a>
+      }
+    </p>
+    if not scores.is_empty() or offer is not none {
+      <button class="link" on.click={ask_to_clear()}>"Clear history"</button>
     }
-    if session.history.bests.get(pace) is some(best) { <span>{words.best_climb(pace, best)}</span> }
-    if session.history.unfinished() is some(entry) {
-      verb = if entry.mode == :climb { "Carry on climbing" } else { "Carry on" }
-      <a href={addresses.of_game(entry.seed, entry.pace, entry.mode)}>
-        "{verb} from knot {entry.guesses.size / 2 + 1}"
-      </a>
-    }
-  </p>
+  </div>
+}
+
+action ask_to_clear() {
+  skip if running
+
+  question = "Clear your latest scores and the offer to carry on? Your best climbs stay."
+  if await dialog.confirm(question, accept: "Clear", decline: "Cancel", is_destructive: true) {
+    session.clear_history()
+  }
 }
 
 view Frontispiece() {

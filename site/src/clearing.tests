@@ -1,0 +1,255 @@
+// Clearing the history from the first screen.
+import test_tabs { BrowserTab, css, open_tab }
+import ./player { answer, go_on, open, play_right }
+
+with test_tabs
+
+const game_77 = "/?game=77&pace=gaze"
+const paces: List<Text> = ["Glance, 4 to 10 s", "Gaze, 8 to 20 s", "Study, no clock"]
+
+// Game 77 with every answer right, as the page saved it before there was any clearing.
+fn perfect(pace: Str, is_replay: Bool = false) -> Text {
+  `{"seed":77,"pace":"`
+    + pace
+    + `","guesses":[{"ribbons":3},"split","different","split",`
+    + `{"ribbons":3},"split","different","split",{"ribbons":5},"split","different","join"],`
+    + `"has_looked":false,"final_score":12,"is_replay":`
+    + "{is_replay}"
+    + `,"mode":"game"}`
+}
+
+fn diary_text(entries: List<Text>) -> Text { `{"entries":[` + entries.join(",") + `]}` }
+
+fn open_with(entries: List<Text>) -> BrowserTab {
+  tab = open("/")
+  tab.store(:local, "ribbons-diary", diary_text(entries))
+  tab.reload()
+  tab
+}
+
+fn lately(tab: BrowserTab) -> List<Text> { tab.texts(css(".lately > *, .lately + button")) }
+
+fn clear(tab: BrowserTab) {
+  tab.click("Clear history")
+  tab.click("Clear")
+}
+
+fn look_and_leave(tab: BrowserTab, seed: Int) {
+  tab.visit("/?game={seed}")
+  tab.click("Look")
+  tab.click("Play")
+}
+
+fn expect_nothing_at_any_pace(tab: BrowserTab) {
+  for pace in paces {
+    tab.click(pace)
+    expect lately(tab).is_empty()
+  }
+}
+
+test "the offer goes, and no older one takes its place" {
+  set_time_limit(120s)
+  tab = open("/")
+  expect not tab.is_visible("Clear history")
+  for seed in [5, 6] { look_and_leave(tab, seed) }
+
+  expect lately(tab) == ["Carry on from knot 1", "Clear history"]
+  clear(tab)
+  expect lately(tab).is_empty()
+  tab.reload()
+  expect lately(tab).is_empty()
+}
+
+test "Cancel and Escape change nothing, and Clear lasts through a reload" {
+  set_time_limit(120s)
+  tab = open(game_77)
+  play_right(tab)
+  tab.click("Play")
+  for is_escape in [false, true] {
+    tab.click("Clear history")
+    expect tab.is_visible(
+      "Clear your latest scores and the offer to carry on? Your best climbs stay."
+    )
+    expect tab.texts(css("dialog button")).sorted() == ["Cancel", "Clear"]
+    if is_escape { tab.press("escape") } else { tab.click("Cancel") }
+    expect tab.count(css("dialog")) == 0
+    expect lately(tab) == ["Your latest scores at Gaze: 12", "Clear history"]
+  }
+
+  clear(tab)
+  expect lately(tab).is_empty() and tab.is_focused(css(".history"))
+  tab.reload()
+  expect lately(tab).is_empty()
+}
+
+test "going back takes the question away, and clears nothing" {
+  tab = open("/?game=5")
+  for press in ["Look", "Play", "Clear history"] { tab.click(press) }
+
+  tab.back()
+  expect tab.count(css("dialog")) == 0 and tab.is_visible("Knot 1 of 6")
+  tab.click("Play")
+  expect lately(tab) == ["Carry on from knot 1", "Clear history"]
+}
+
+test "every score goes, at every pace, and the next game starts a new list" {
+  set_time_limit(10m)
+  tab = open("/")
+  for seed in 1..=8 {
+    tab.visit("/?game={seed}&pace={if seed == 8 { "glance" } else { "gaze" }}")
+    for _ in 0..12 {
+      for key in ["enter", "1", "enter", "enter"] { tab.press(key) }
+    }
+
+    expect tab.count(css(".results")) == 1
+  }
+
+  for press in ["Play", "Gaze, 8 to 20 s"] { tab.click(press) }
+
+  clear(tab)
+  expect tab.attribute("Gaze, 8 to 20 s", "aria-pressed") == "true"
+  expect_nothing_at_any_pace(tab)
+  tab.visit(game_77)
+  play_right(tab)
+  tab.click("Play")
+  expect lately(tab) == ["Your latest scores at Gaze: 12", "Clear history"]
+  tab.click("Glance, 4 to 10 s")
+  expect lately(tab).is_empty()
+}
+
+test "the best climb stays, and the next look brings an offer" {
+  set_time_limit(120s)
+  best = "Your best climb at Gaze: 2"
+  tab = open("/?climb=77")
+  for label in ["1", "Joined two", "Same ribbon", "Split one", "4"] {
+    answer(tab, label)
+    go_on(tab)
+  }
+
+  tab.click("Play")
+  expect lately(tab) == [best]
+  tab.visit("/?climb=78")
+  for label in ["1", "Split one"] {
+    answer(tab, label)
+    go_on(tab)
+  }
+
+  progress = tab.texts(css(".play header p"))
+  tab.click("Play")
+  expect lately(tab) == [best, "Carry on climbing from knot 2", "Clear history"]
+  clear(tab)
+  expect lately(tab) == [best]
+  tab.reload()
+  expect lately(tab) == [best]
+  look_and_leave(tab, 5)
+  expect lately(tab) == [best, "Carry on from knot 1", "Clear history"]
+  tab.visit("/?climb=78")
+  expect tab.texts(css(".play header p")) == progress and not progress.has("3 lives")
+}
+
+test "another tab follows, and its next save brings no score back" {
+  set_time_limit(120s)
+  first = open(game_77)
+  play_right(first)
+  first.click("Play")
+  second = open("/")
+  expect lately(second) == ["Your latest scores at Gaze: 12", "Clear history"]
+  clear(first)
+  expect lately(second).is_empty()
+  look_and_leave(second, 5)
+  for tab in [first, second] {
+    expect lately(tab) == ["Carry on from knot 1", "Clear history"]
+  }
+}
+
+test "a diary from before there was clearing is cleared, and opens at the same pace" {
+  tab = open_with([perfect("glance", is_replay: true), perfect("study")])
+  expect lately(tab) == ["Your latest scores at Glance: 12 (replay)", "Clear history"]
+  tab.click("Study, no clock")
+  expect lately(tab) == ["Your latest scores at Study: 12", "Clear history"]
+  clear(tab)
+  expect_nothing_at_any_pace(tab)
+  tab.reload()
+  expect tab.attribute("Glance, 4 to 10 s", "aria-pressed") == "true"
+  expect_nothing_at_any_pace(tab)
+}
+
+test "a cleared game still shows its results and makes a replay, and isn't listed again" {
+  set_time_limit(120s)
+  tab = open_with([perfect("study")])
+  clear(tab)
+  tab.visit("/?game=77&pace=study")
+  expect tab.is_visible("12 of 12")
+  tab.visit(game_77)
+  play_right(tab)
+  tab.click("Play")
+  expect lately(tab) == ["Your latest scores at Gaze: 12 (replay)", "Clear history"]
+  tab.click("Study, no clock")
+  expect lately(tab).is_empty()
+}
+
+test "a game in another tab gets no look back, and is offered and listed as it goes on" {
+  set_time_limit(120s)
+  (playing, home) = (open(game_77), open("/"))
+  playing.click("Look")
+  clear(home)
+  playing.reload()
+  expect playing.is_visible("Time’s up. What’s your best guess?") and lately(home).is_empty()
+  for press in ["3", "Skip the dye", "Change one junction"] { playing.click(press) }
+
+  expect lately(home) == ["Carry on from knot 1", "Clear history"]
+  play_right(playing, from: 1, until: 11)
+  for press in ["Look", "Joined two"] { playing.click(press) }
+
+  // The score is saved with the last guess, so going on to the results mustn't list it again.
+  expect lately(home) == ["Your latest scores at Gaze: 12", "Clear history"]
+  clear(home)
+  for press in ["Skip the dye", "See your score"] { playing.click(press) }
+
+  expect playing.is_visible("12 of 12") and lately(home).is_empty()
+}
+
+test "a tab that hasn't heard of the clearing brings no score back" {
+  elsewhere = open_tab("/", browser: "laptop")
+  elsewhere.store(:local, "ribbons-diary", diary_text([perfect("gaze")]))
+  clear(elsewhere)
+  tab = open_with([perfect("gaze")])
+  tab.visit("/?game=5")
+  tab.store(:local, "ribbons-cleared", elsewhere.stored(:local, "ribbons-cleared"), is_heard: false)
+  tab.click("Look")
+  tab.visit("/")
+  expect lately(tab) == ["Carry on from knot 1", "Clear history"]
+}
+
+test "a tab that hasn't heard of a score or a best clears the score and keeps the best" {
+  tab = open_with([perfect("study")])
+  tab.click("Clear history")
+  newer = diary_text([perfect("gaze", is_replay: true), perfect("study")])
+  tab.store(:local, "ribbons-diary", newer, is_heard: false)
+  tab.store(:local, "ribbons-climbs", `{"entries":[],"bests":[["gaze",7]]}`, is_heard: false)
+  tab.click("Clear")
+  tab.reload()
+  expect lately(tab) == ["Your best climb at Gaze: 7"]
+}
+
+// The page from before there was clearing rewrites the games with only the fields that it knows.
+test "a save by a tab that still runs the old page brings no score back" {
+  tab = open_with([perfect("gaze")])
+  clear(tab)
+  looked_at = `{"seed":5,"pace":"gaze","guesses":[],"has_looked":true}`
+  tab.store(:local, "ribbons-diary", diary_text([looked_at, perfect("gaze")]))
+  tab.reload()
+  expect lately(tab) == ["Carry on from knot 1", "Clear history"]
+}
+
+test "a clearing that couldn't be saved holds in its tab, and is saved once there's room" {
+  tab = open_with([perfect("gaze")])
+  tab.set_storage_full(true)
+  clear(tab)
+  expect lately(tab).is_empty()
+  tab.set_storage_full(false)
+  for press in ["Play fresh knots", "Look"] { tab.click(press) }
+
+  tab.visit("/")
+  expect lately(tab) == ["Carry on from knot 1", "Clear history"]
+}
