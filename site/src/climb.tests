@@ -1,6 +1,6 @@
 // Climbs, played on the page. R is a right guess, and W is a wrong one.
 import test_tabs { BrowserTab, css, open_tab, wait }
-import ./player { answer, challenge, go_on, open }
+import ./player { answer, challenge, expect_results_in_view, go_on, open }
 import ./puzzle { Puzzle, deal_climb }
 import ./words
 
@@ -295,4 +295,14 @@ test "in a small window, every look shows the whole knot and all its answers" {
   }
 
   expect tab.is_visible("42 of 42") and not tab.overflows_horizontally(css("html"))
+}
+
+test "at the top, the score and both buttons are in view without scrolling" {
+  set_time_limit(5m)
+  (width, height) = each((390, 750), (1280, 800))
+  tab = open(gaze)
+  tab.resize(width, height)
+  guess(tab, "R".repeat(42))
+  expect tab.is_visible("You reached the top.")
+  expect_results_in_view(tab, width, height)
 }

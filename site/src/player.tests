@@ -55,6 +55,17 @@ pub fn play_right(tab: BrowserTab, from: Int = 0, until: Int = 12) {
   }
 }
 
+// The score and both buttons come before the knots, and are in the window without scrolling.
+pub fn expect_results_in_view(tab: BrowserTab, width: Int, height: Int) {
+  boxes = tab.bounding_boxes(css(".results h2, .results button"))
+  knots = tab.bounding_box(css(".sampler"))
+  expect boxes.size == 3 and tab.bounding_box(css(".page")).y == 0.0
+  for box in boxes {
+    expect 0.0 <= box.x <= F64(width) - box.width and 0.0 <= box.y <= F64(height) - box.height
+    expect box.y + box.height <= knots.y
+  }
+}
+
 pub fn challenge(tab: BrowserTab) -> List<Text> {
   tab.click("Challenge a friend")
   (tab.copied() else "").lines().map(line => "{line}")

@@ -26,18 +26,18 @@ pub view Results(game: Game) {
         </p>
       }
     </hgroup>
-    <ol class="sampler">
-      for index in 0..@marks.size by 2 {
-        <Swatch puzzle={game.puzzles[index]} marks={@marks[index..min(index + 2, @marks.size)]}/>
-      }
-    </ol>
-    <p class="muted">"Press a knot to take it apart on the loom."</p>
     <div class="actions">
       <button class="primary" on.click={addresses.play_fresh(game.pace, game.mode)}>
         if game.mode == :climb { "Fresh climb" } else { "Play fresh knots" }
       </button>
       <ShareButton label="Challenge a friend" message={words.challenge(game)}/>
     </div>
+    <ol class="sampler">
+      for index in 0..@marks.size by 2 {
+        <Swatch puzzle={game.puzzles[index]} marks={@marks[index..min(index + 2, @marks.size)]}/>
+      }
+    </ol>
+    <p class="muted">"Press a knot to take it apart on the loom."</p>
   </section>
 }
 

@@ -1,5 +1,5 @@
 import test_tabs { css }
-import ./player { finish_with_nine_right, start_today }
+import ./player { expect_results_in_view, finish_with_nine_right, play_right, start_today }
 
 with test_tabs
 
@@ -27,4 +27,14 @@ test "the next game is at the same pace" {
   finish_with_nine_right(tab)
   tab.click("Play fresh knots")
   expect tab.is_visible("Count the separate closed loops. Take your time.")
+}
+
+test "the score and both buttons are in view without scrolling" {
+  set_time_limit(5m)
+  (width, height) = each((390, 750), (1280, 800))
+  tab = player.open("/?game=77")
+  tab.resize(width, height)
+  play_right(tab)
+  expect tab.is_visible("12 of 12")
+  expect_results_in_view(tab, width, height)
 }
