@@ -18,12 +18,12 @@ hgroup p { margin-top: 0.5em; font-size: max(0.75rem, var(--tile) * 0.32); font-
 .segmented button { flex-direction: column; gap: 0; height: auto; padding: 0.3rem 1.1rem; font-size: 1rem }
 
 .history, .lately { display: flex; flex-wrap: wrap; justify-content: center; gap: 0 1.5rem; margin: 0; font-size: 0.9rem }
-.history { outline: none }
+.history { row-gap: 0.5rem; outline: none }
 .history button { color: var(--muted-foreground); font-size: inherit }
 
 @media (orientation: portrait) and (max-width: 40rem) {
-  .welcome { grid-template-rows: minmax(28rem, 1fr) auto; gap: 0.75rem }
-  .actions { order: -1 }
+  .welcome { grid-template-rows: minmax(25.5rem, 1fr) auto; gap: 0.75rem }
+  .actions, .climbing { order: -1 }
   .start > p { font-size: 0.9rem }
   hgroup { --tile: min(100cqw / 8.65, 100cqh / 16.65); width: calc(var(--tile) * 3.1) }
   h1 { font-size: calc(var(--tile) * 0.76) }
@@ -31,5 +31,6 @@ hgroup p { margin-top: 0.5em; font-size: max(0.75rem, var(--tile) * 0.32); font-
 
 @media (min-aspect-ratio: 3 / 2) and (max-height: 32rem) {
   .welcome { grid-template: 1fr / minmax(0, 1fr) 20rem }
-  .start { align-content: center }
+  .start { align-content: center; gap: 0.4rem }
+  .start > p { font-size: 0.9rem }
 }

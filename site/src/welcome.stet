@@ -42,6 +42,7 @@ pub view Welcome() {
         </button>
         <button on.click={addresses.play_fresh(@pace, :game)}>"Play fresh knots"</button>
       </div>
+      <p class="climbing">"Or climb through 21 knots on three lives."</p>
       <div class="actions">
         <button on.click={addresses.play_today(@pace, :climb)}>"Today’s climb"</button>
         <button on.click={addresses.play_fresh(@pace, :climb)}>"Fresh climb"</button>

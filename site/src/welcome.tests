@@ -45,3 +45,22 @@ test "the five latest scores are listed, with the newest first and each replay m
   tab.reload()
   expect tab.texts(css(".lately > *")) == ["Your latest scores at Gaze: 3, 5, 6 (replay), 7, 8"]
 }
+
+// A phone puts the first screen's parts in another order.
+test "what a climb is comes just above its buttons, and leaves them and the paces in view" {
+  set_time_limit(120s)
+  tab = player.open("/")
+  expect tab.texts(css(".climbing")) == ["Or climb through 21 knots on three lives."]
+  for (width, height) in [(390, 750), (740, 360), (1280, 800)] {
+    tab.resize(width, height)
+    (game, sentence) = (tab.bounding_box("Play fresh knots"), tab.bounding_box(css(".climbing")))
+    expect game.y + game.height <= sentence.y
+    for label in ["Today’s climb", "Fresh climb"] {
+      expect 0.0 <= tab.bounding_box(label).y - (sentence.y + sentence.height) <= 16.0
+    }
+
+    for box in tab.bounding_boxes(css(".start button")) {
+      expect 0.0 <= box.y <= F64(height) - box.height
+    }
+  }
+}
