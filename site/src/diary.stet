@@ -30,10 +30,15 @@ pub type Diary {
   claim every method {
     keeps_progress(old self, self) and keeps_marks(old self, self) and keeps_bests(old self, self)
   }
+  claim every method { keeps_cleared(old self, self) }
 
 pub Entry is Json
 
-pub fn Diary.new(take entries: List<Entry>, take bests: Map<Pace, Int>, take cleared: List<Entry>) -> Diary {
+pub fn Diary.new(
+  take entries: List<Entry>,
+  take bests: Map<Pace, Int>,
+  take cleared: List<Entry>,
+) -> Diary {
   Diary { entries, bests, cleared }
 }
 
@@ -100,6 +105,21 @@ spec fn keeps_bests(was: Diary, now: Diary) -> Bool {
         and (entry.mode, entry.pace, entry.final_score) == (Mode.climb, pace, after)
         and is_over(entry)
         and not entry.is_replay)
+  }
+}
+
+// A finished game that's been cleared stays just as it was, and cleared, until it's forgotten.
+spec fn keeps_cleared(was: Diary, now: Diary) -> Bool {
+  every seed: Seed {
+    every pace: Pace {
+      every mode: Mode {
+        (before, after) = (saved(was, seed, pace, mode), saved(now, seed, pace, mode))
+        is_gone = is_over(before) and was.cleared.has(before)
+        if is_gone and position(now, seed, pace, mode) is not none {
+          after == before and now.cleared.has(after)
+        }
+      }
+    }
   }
 }
 
@@ -217,6 +237,17 @@ pub fn Diary.play(edit self, shown: Game, move: Move) -> Game {
     }
   }
 
+  // Whatever has been cleared, a look or a guess brings an offer to carry on, or a game's score.
+  claim if is_allowed and move is :look | :guess(_) {
+    if result.final_score() is some(points) {
+      if result.mode == :game {
+        @scores(shown.pace).first() == Score { points, is_replay: result.is_replay }
+      }
+    } else {
+      @unfinished() == saved(self, shown.seed, shown.pace, shown.mode)
+    }
+  }
+
   // Every other game that's kept stays as it was.
   claim every at in 1..@entries.size { (old @entries).has(@entries[at]) }
 
@@ -266,7 +297,7 @@ fn Diary.record(edit self, game: Game) {
     and looks_used(saved(self, game.seed, game.pace, game.mode)) <= game.index + 1
   proved require not is_over(saved(self, game.seed, game.pace, game.mode))
   proved require game.is_replay or not saved(self, game.seed, game.pace, game.mode).is_replay
-  claim is_latest(self, game)
+  claim is_latest(self, game) and not @cleared.has(@entries[0])
 
   entry = Entry {
     seed: game.seed,
@@ -306,7 +337,13 @@ pub fn peek_and_guess(edit diary: Diary, peeking: Game, scoring: Game, answer: A
 
 // Takes every game off the first screen. The entries stay, since forgetting them would give back
 // their looks and guesses, and let knots that have been seen pass for new.
-pub fn Diary.clear(edit self) { @cleared = @entries }
+pub fn Diary.clear(edit self) {
+  claim @unfinished() is none and every pace: Pace { @scores(pace).is_empty() }
+  claim every entry in @entries { @cleared.has(entry) }
+  claim identical(@bests, old @bests) and identical(@entries, old @entries)
+
+  @cleared = @entries
+}
 
 pub fn Diary.unfinished(self) -> Entry? {
   latest = try @entries.first()
@@ -314,6 +351,14 @@ pub fn Diary.unfinished(self) -> Entry? {
 }
 
 pub fn Diary.scores(self, pace: Pace) -> List<Score> {
+  // No score is listed but that of a game at this pace that hasn't been cleared.
+  claim every score in result {
+    any entry in @entries {
+      (entry.mode, entry.pace, entry.final_score) == (Mode.game, pace, some(score.points))
+        and not @cleared.has(entry)
+    }
+  }
+
   @entries.filter_map(entry => {
     if entry.mode != :game or entry.pace != pace or @cleared.has(entry) { return none }
     Score { points: try entry.final_score, is_replay: entry.is_replay }
