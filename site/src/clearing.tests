@@ -253,3 +253,16 @@ test "a clearing that couldn't be saved holds in its tab, and is saved once ther
   tab.visit("/")
   expect lately(tab) == ["Carry on from knot 1", "Clear history"]
 }
+
+test "a full diary is cleared, and stays so as its oldest games are pushed out" {
+  set_time_limit(120s)
+  tab = open_with(List.filled_by(100, seed => perfect("gaze").replace(":77,", ":{100 + seed},")))
+  expect lately(tab) == ["Your latest scores at Gaze: 12, 12, 12, 12, 12", "Clear history"]
+  clear(tab)
+
+  // Game 5 pushes out game 199, which can then be begun again.
+  for seed in [5, 199] {
+    look_and_leave(tab, seed)
+    expect lately(tab) == ["Carry on from knot 1", "Clear history"]
+  }
+}
