@@ -72,8 +72,11 @@ Whenever the first screen shows latest scores or an offer to carry on, **Clear h
 - A guess makes a replay just when the diary shows a look at that knot at another pace, and nothing else makes one. A replay stays one while it's remembered, and a finished game never becomes one.
 - A game that the diary shows as finished takes no more looks or guesses.
 - The best climb at a pace never falls. It changes only to the score of a finished climb at that pace that's no replay, and each such climb leaves it at least that high.
+- Clearing leaves no score at any pace and no offer to carry on, and changes no best and no saved game.
+- A finished game that's been cleared stays cleared until it's forgotten, and only the scores of games that aren't cleared are listed.
+- Whatever has been cleared, a look or a guess that's taken brings an offer to carry on. If it finishes a game, it puts the score at the head of the list instead.
 
-The compiler checks that every move and mark goes through the diary, and that only `session.play` saves (app.stet). That this splits the diary in two, hands it to the browser and puts it together again is only tested. The rules hold only of what the browser keeps: it may be full, cleared or killed, and if two tabs save within a few milliseconds, it may lose one.
+The compiler checks that every move and mark goes through the diary, and that only `session.play` and `session.clear_history` save. It's proved that the history is cleared only after a yes in the dialog (app.stet). That saving splits the diary in three, hands it to the browser and puts it together again is only tested, and so a clearing's trip through a reload or to another tab is too. The rules hold only of what the browser keeps: it may be full, cleared or killed, and if two tabs save within a few milliseconds, it may lose one.
 
 **Only tested:**
 - The drawing. Tests read the SVG paths back through eight whole games and two climbs, and for random breaks in every shape. They check that the paths close, alternate and have every segment once, and they answer every question from them.
@@ -88,12 +91,15 @@ The compiler checks that every move and mark goes through the diary, and that on
 - That the help's words agree with what changing a junction does.
 - How long each look is, the clock, the dye, the keys, links, the list of scores and the loom.
 - That each look shows the whole knot and its answers, in windows down to 320 by 400.
+- When Clear history shows, what it asks, and that the chosen pace stays.
+- That the results' score and buttons come above the knots, and need no scrolling at 390 by 750 or 1280 by 800.
 
 ## Other things that it does
 - Counts from 1 to 5 are equally likely. A knot with pins has 2 to 5. A follow-up that turns a break into a crossing leans toward a join, and that stays so that every seed keeps its knots.
 - The clock stops while the tab is hidden, another screen is up or the help is open. During a timed look the help also covers the knot and its close-ups, and closing it brings them back with the time that was left. Reloading or opening another game during a timed look uses it up.
 - The browser remembers the last 100 games and climbs, each by its seed and pace. Opening one again carries on with it, or shows its score. The first screen offers to carry on with only the latest, and a reload after a guess goes on to the next question.
 - Climbs and bests are saved under a key of their own, so a tab that still runs the page from before them can't harm them.
+- What's been cleared has its own key too. A tab that still runs the page from before Clear history lists the old scores until it's reloaded, but can't bring them back anywhere else.
 - All 21 knots of a climb are woven when it's opened, which takes about half a second, and sometimes two.
 - Tabs that have the same game open keep in step. A timed look goes to the tab that started it, either tab may then answer, and a guess in one moves the others on.
 - Knots aren't saved, so a change to how they're dealt would change what old links and saved games show. seeds.tests fails if that happens to one of its games.
