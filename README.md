@@ -55,28 +55,32 @@ Whenever the first screen shows latest scores or an offer to carry on, **Clear h
 - A follow-up changes one junction of the knot just before it, and leaves one ribbon more for a split or one fewer for a join. That it leaves the other ribbons alone is only tested.
 - No knot comes twice in a climb.
 
-**Proved,** for any seed whose search ends (puzzle.stet, game.stet, lives.stet). From here on, what's said of a game goes for a climb too, unless it gives a number:
+**Proved,** for any seed whose search ends (puzzle.stet, game.stet, lives.stet). Here and in the next list, what's said of a game goes for a climb too, unless the climb has its own rule:
 - A game is six knots and a climb is 21, each with its follow-up, and counting and pins take turns.
 - Each question has just one right answer, which comes from the traced ribbons and is among its choices. The choices and their order depend only on the kind of question.
-- A look, a guess or any other move is always made at its proper time, and does nothing at any other. So every game can be played to its end, and won.
+- A move, such as a look or a guess, always works when its turn has come, and does nothing out of turn. So every game can be played to its end, and won.
 - Each question takes one guess, and there's no going back to the look. The dye and the verdict come only after the guess.
-- The marks and the score count just the right guesses, leaving out one that's still being dyed.
+- Each guess is marked correctly as right or wrong, and the score counts the right ones. A guess that's still being dyed doesn't count yet.
 - A climb's lives are what the rule above gives for those same guesses. They're from 0 to 3, and nothing but a wrong guess costs one.
 - A climb is finished by just the guess that loses its last life or answers its last question, and no question comes up after that.
 
-**Proved** of what's saved, whatever the diary holds and however far behind a tab is (diary.stet):
+**Proved** of the diary, which is the page's record of the last 100 games, the best climbs and what's been cleared. These rules hold for any diary, even when a tab is showing an earlier point in the game (diary.stet):
 - Each look and guess goes into the diary as it's made, and the last guess brings the true score.
 - No saved guess is changed and no look is given back, until the game drops out of the last 100.
 - A question that the diary shows as guessed takes no other guess, and one that it shows as looked at gets no other timed look.
-- A game that's opened afresh has just its saved guesses, and their mark.
+- A game that's opened afresh has just its saved guesses, and is a replay if they made it one.
 - A guess makes a replay just when the diary shows a look at that knot at another pace, and nothing else makes one. A replay stays one while it's remembered, and a finished game never becomes one.
 - A game that the diary shows as finished takes no more looks or guesses.
 - The best climb at a pace never falls. It changes only to the score of a finished climb at that pace that's no replay, and each such climb leaves it at least that high.
 - Clearing leaves no score at any pace and no offer to carry on, and changes no best and no saved game.
-- A finished game that's been cleared stays cleared until it's forgotten, and only the scores of games that aren't cleared are listed.
-- Whatever has been cleared, a look or a guess that's taken brings an offer to carry on. If it finishes a game, it puts the score at the head of the list instead.
+- A finished game that's been cleared stays cleared until it's forgotten, and each number in the latest scores is the score of a game that isn't cleared. That the list has each such game just once, and nothing more, is only tested.
+- Whatever has been cleared, a look or a guess that's taken brings an offer to carry on, unless it's the last guess. That one puts the score at the head of the list, if this isn't a climb.
 
-The compiler checks that every move and mark goes through the diary, and that only `session.play` and `session.clear_history` save. It's proved that the history is cleared only after a yes in the dialog (app.stet). That saving splits the diary in three, hands it to the browser and puts it together again is only tested, and so a clearing's trip through a reload or to another tab is too. The rules hold only of what the browser keeps: it may be full, cleared or killed, and if two tabs save within a few milliseconds, it may lose one.
+The compiler checks that every move and every replay's mark goes through the diary, and that only playing and clearing save anything. It's proved that Clear history acts only after a yes in its dialog (app.stet). That playing never clears earlier scores is only tested.
+
+Those proofs stop at the browser's storage. Saving the diary, and reading the latest one back before each move or clearing, are only tested, so anything that lasts through a reload or reaches another tab is too. The rules can also be broken from outside:
+- The browser may be full, wiped or killed, and if two tabs save within a few milliseconds, it may lose one of the saves.
+- A tab that still runs an older page saves by its own rules. REVIEWS.md has a case.
 
 **Only tested:**
 - The drawing. Tests read the SVG paths back through eight whole games and two climbs, and for random breaks in every shape. They check that the paths close, alternate and have every segment once, and they answer every question from them.
