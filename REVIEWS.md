@@ -31,3 +31,38 @@ All of it was on the built site in Chromium, with a real clock and real storage,
 - Double clicks, the number pad, a French keyboard, and Ctrl with a digit.
 - The loom with every junction broken (80 ribbons), and with Enter held for 287 changes, followed by its link and a reload.
 - The follow-ups' lean that README.md mentions. Of 3,000 follow-ups, 382 turned a break into a crossing, and 53% of those were joins, which is too little to hurt.
+
+## 2027-01-08, a second review, of c47ff96
+Two more bugs. No wrong verdict or score was found, and no panic. The code hasn't changed since the review above, so its two bugs are still open, and weren't tried again.
+
+### Bugs, worst first
+**1. Clicking a climb's button again while it opens starts the first look, and can lose a life.** The first screen stays up meanwhile, with no sign that the click was taken.
+- Input: with nothing saved, in a window of 1280 by 800, click the middle of "Today’s climb" three times, 0.6 s apart, without moving the mouse. That was climb 20270108, which took 1.0 s to open.
+- Right answer: the climb opens at its Look button, with three lives and its look unused. A click that's made while the first screen is showing isn't a move in the climb, and a look or a guess is never given back.
+- What it did: the second click pressed Look, which hadn't been drawn yet, and the third answered "2". The knot was on show for 0.3 s or less. The page said "Not quite: it’s all one ribbon." and "2 lives", which a reload kept. That happened three times out of three.
+- With the processor slowed four times, the climb took 4 s to open. Three clicks a second apart then lost the life before the knot had been drawn at all, and so did three on "Fresh climb".
+- Two clicks 0.6 s apart start the clock, and so does Enter pressed twice, half a second apart. A true double click is harmless. So were clicks that missed the place where Look comes, as they did on three phones' screens, and in the middle of the button once there was an offer to carry on.
+
+**2. With the browser's text set larger, a small window has part of the knot out of sight during its timed look.** It takes both, so few will meet it.
+- Input: set Chromium's font size to 24 ("Very large"), and press Look in `?game=77&pace=gaze`, in a window of 640 by 450.
+- Right answer: the whole knot and its answers are in view, as README.md says they are in windows down to 320 by 400. They are in this window at the usual size of 16.
+- What it did: 86 of the knot's 158 pixels were above the top of the window, with the clock running. At 700 by 480 it was 56, and at size 20 ("Large") in 600 by 420 it was 27 of 132.
+- In a short, wide window the knot shrinks instead. At size 24, the Frontispiece was 83 by 41 pixels at 683 by 384, and wasn't in sight at all at 568 by 320. Windows of 1024 by 600, 1366 by 650 and 1280 by 800 were fine at all three sizes.
+
+### For the owner to decide
+- **A late press on "Skip the dye" skips the verdict.** When the dye ends by itself, the next button takes that one's place. A click 0.1 s afterwards went on to the follow-up, and there's no way back to the verdict, or to the colors that the help says to remember.
+- **The chosen pace isn't kept until Look is pressed.** Choose Study, and go to the Loom and then Play, or open a game and go Back: Gaze is chosen. After a Look at Glance, choose Gaze, clear the history and reload: Glance is chosen, from the game that was cleared. The clearing itself leaves Gaze chosen, as the ticket asks.
+- **The Frontispiece is very small on a small phone.** It's whole, as promised, but it's 115 by 231 pixels at 375 by 553, and 69 by 138 at 320 by 400, where a ribbon is under 3 pixels wide and the follow-up's ring can hardly be seen.
+- **Windows' high contrast, as Chromium emulates it, hides the clock's bar and the pips for right and wrong.** The seconds, the score, the knot and its dyes still show.
+
+### What else was tried, and held
+All but the pins' figures came from the built site in Chromium, with a real clock.
+- The picture's own pixels, for 42 random knots on the loom in all seven shapes. Each of 2,195 crossings had the color of the ribbon that a separate tracer put on top, and the counts agreed.
+- Ten ways of guessing from where the pins are, on 8,100 pairs, such as rows or columns apart, the same half, a shared diagonal and nearness to the edge. None did better than 54% in any of a game's shapes.
+- Timed looks on the Tablet and the Frontispiece with the processor slowed six times. Each lasted what it promised, to within 0.1 s.
+- Double taps on Look on a touch screen, dark mode, and the Frontispiece in 18 sizes of window at the usual size of text.
+- A whole game with storage blocked, which gave one notice and the right score, and one over plain HTTP, with its challenge.
+- The digits with the help open, after a click or a Tab in it, and the help left open while the dye finished.
+- On the loom, changing the shape by keyboard and undoing it, and getting work back by Undo after a knot from the results had replaced it.
+- 1,200 random clicks, keys, reloads, Backs and Forwards in two tabs. No saved guess was lost or changed.
+- The saved climbs, cut short by hand. The page opened and played, though without the best and with no notice.
