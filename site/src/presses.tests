@@ -53,3 +53,86 @@ test "Enter pressed again after Carry on climbing or Fresh climb uses nothing" {
   tab.press("enter")
   expect top(tab) == ["Knot 1 of 21", "3 lives", "0 right"] and tab.is_visible("Look")
 }
+
+fn saved(tab: BrowserTab) -> List<Text?> {
+  tab.stored_keys(:local).sorted().map(key => tab.stored(:local, key))
+}
+
+// Nothing changes in the next half second, whatever is pressed and whenever it's let go.
+fn expect_half_second(tab: BrowserTab) {
+  (words, diary) = (tab.texts(css(".prompt p, .controls")), saved(tab))
+  for gap in [0ms, 100ms, 250ms, 149ms] {
+    wait(gap)
+    for key in ["enter", "space", "1"] { tab.press(key) }
+
+    click_controls(tab)
+    tab.press("enter")
+
+    // This leaves no button with the focus.
+    tab.click(css(".picture"))
+    tab.press("enter")
+    expect tab.texts(css(".prompt p, .controls")) == words and saved(tab) == diary
+  }
+
+  wait(1ms)
+  click_controls(tab)
+  expect tab.texts(css(".prompt p, .controls")) != words
+}
+
+test "whichever button opens a game or a climb, presses count after just half a second" {
+  set_time_limit(120s)
+  tab = open("/")
+  tab.click(each("Play today’s knots", "Play fresh knots", "Today’s climb", "Fresh climb"))
+  expect_half_second(tab)
+}
+
+test "the results' button opens a game that waits half a second too" {
+  set_time_limit(120s)
+  tab = open("/?game=77")
+  player.play_right(tab)
+  tab.click("Play fresh knots")
+  expect_half_second(tab)
+}
+
+// With no reload, the tab still has the game, at just the point where it was left.
+test "wherever a game or a climb was left, carrying on waits half a second" {
+  set_time_limit(5m)
+  (mode, steps, is_reloaded) = (each("game", "climb"), each(1..=4), each(false, true))
+  tab = open("/?{mode}=77")
+  for key in ["enter", "1", "enter", "enter"][..steps] { tab.press(key) }
+
+  tab.click("Play")
+  if is_reloaded { tab.reload() }
+  tab.click(css(".lately a"))
+  expect_half_second(tab)
+}
+
+test "a press that's held through the half second doesn't count when it's let go, or repeats" {
+  tab = open("/?game=77")
+  for label in ["Look", "Play", "Carry on from knot 1"] { tab.click(label) }
+
+  key = each(none, some("enter"), some("space"), some("1"))
+  tab.focus("1")
+  tab.hover("1")
+  if key is some(held) { tab.key_down(held) } else { tab.pointer_down() }
+  wait(1s)
+  if key is some(held) {
+    tab.key_repeat(held)
+    tab.key_up(held)
+  } else {
+    tab.pointer_up()
+  }
+
+  expect tab.is_visible("Answer now, or once it’s covered.")
+  tab.click("1")
+  expect tab.is_visible("Skip the dye")
+}
+
+test "a game that's opened by its address or by Back takes a press at once" {
+  tab = open("/?game=77")
+  for label in ["Look", "Loom"] { tab.click(label) }
+
+  tab.back()
+  tab.press("3")
+  expect tab.is_visible("Skip the dye")
+}
