@@ -104,7 +104,8 @@ Those proofs stop at the browser's storage. Saving the diary, and reading the la
 - The browser remembers the last 100 games and climbs, each by its seed and pace. Opening one again carries on with it, or shows its score. The first screen offers to carry on with only the latest, and a reload after a guess goes on to the next question.
 - Climbs and bests are saved under a key of their own, so a tab that still runs the page from before them can't harm them.
 - What's been cleared has its own key too. A tab that still runs the page from before Clear history lists the old scores until it's reloaded, but can't bring them back anywhere else.
-- All 21 knots of a climb are woven when it's opened, which takes about half a second, and sometimes two.
+- All 21 knots of a climb are woven when it's opened, which takes about half a second, and sometimes two. The page says "Weaving the knots…" meanwhile.
+- A press that's made before a game or a climb is on show makes no move in it. If a button or a link on the page opened it, nor does one in its first half second. A press is timed from when it goes down, so holding it doesn't make it count.
 - Tabs that have the same game open keep in step. A timed look goes to the tab that started it, either tab may then answer, and a guess in one moves the others on.
 - Knots aren't saved, so a change to how they're dealt would change what old links and saved games show. seeds.tests fails if that happens to one of its games.
 - With reduced motion, the dye arrives at once. Pressing a ribbon's chip shows it alone.

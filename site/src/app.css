@@ -4,3 +4,4 @@ header a, nav > * { padding-block: 0.4rem; color: inherit; font: inherit; text-d
 nav > :hover, nav > [aria-current] { text-decoration: underline 2px var(--gold); text-underline-offset: 0.35em }
 .home { display: flex; align-items: center; gap: 0.5rem }
 .home img { width: 1.75rem; height: 1.75rem }
+.weaving { place-self: center; font-size: 1.3rem; font-style: italic }

@@ -1,13 +1,16 @@
+import router
 import site
 import widgets/dialog
 import widgets/toasts
 import ./addresses
 import ./diary { Diary }
+import ./frames
 import ./game { Game, Mode, Pace, Seed }
 import ./help { Help }
 import ./keyboard
 import ./loom { Loom }
 import ./play { Play }
+import ./presses
 import ./results { Results }
 import ./saving
 import ./session
@@ -22,6 +25,9 @@ claim never uses Game.restore except [Diary.catch_up]
 claim never uses Game.new except [Diary.resume]
 claim never uses Diary.new except [saving.join]
 claim never uses Storage.set except [session.play, session.clear_history]
+
+// Nor can one go round the rule for which presses count. The other moves are a timer's.
+claim never uses session.play except [presses.make, session.end_look, session.end_dye]
 
 // The history is cleared only once the player has agreed.
 claim never uses Diary.clear except [session.clear_history]
@@ -64,11 +70,28 @@ view GameScreen(seed: Seed, pace: Pace, mode: Mode) {
   task open_game {
     restart on seed, pace, mode
 
+    presses.ignore_all()
+
+    // It's opened as a frame begins, so it's on show as soon as it's drawn. Weaving a climb holds
+    // the page up, so that first lets a frame go by to say so. A hidden tab has no frames.
+    if Window.is_visible() {
+      if mode == :climb { _ = await Window.next_frame() }
+      _ = await Window.next_frame()
+    }
+
     session.open(seed, pace, mode)
+    await next_draw()
+    if router.arrival == :pushed {
+      _ = await Window.next_frame()
+      presses.count_after_pause(frames.now_ms())
+    } else {
+      presses.count_from(frames.now_ms())
+    }
   }
 
-  game = session.current else return
-
-  if game.seed != seed or game.pace != pace or game.mode != mode { return }
-  if game.phase == :over { <Results game={game}/> } else { <Play game={game}/> }
+  if session.current is some(game) and (game.seed, game.pace, game.mode) == (seed, pace, mode) {
+    if game.phase == :over { <Results game={game}/> } else { <Play game={game}/> }
+  } else if mode == :climb {
+    <p class="weaving" role="status">"Weaving the knots…"</p>
+  }
 }

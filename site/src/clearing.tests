@@ -248,8 +248,8 @@ test "a clearing that couldn't be saved holds in its tab, and is saved once ther
   clear(tab)
   expect lately(tab).is_empty()
   tab.set_storage_full(false)
-  for press in ["Play fresh knots", "Look"] { tab.click(press) }
-
+  player.start(tab, "Play fresh knots")
+  tab.click("Look")
   tab.visit("/")
   expect lately(tab) == ["Carry on from knot 1", "Clear history"]
 }

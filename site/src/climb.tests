@@ -198,7 +198,7 @@ test "a whole shape wins a life back at its verdict, and six in a row across sha
   tab = open(gaze)
   expect guess(tab, "WWRRRR").last() == "1 life"
   expect lately(tab) == ["Carry on climbing from knot 4"]
-  tab.click("Carry on climbing from knot 4")
+  player.start(tab, "Carry on climbing from knot 4")
   guess(tab, "RRRRR", from: 6)
   for press in ["Look", "Split one"] { tab.click(press) }
 

@@ -1,6 +1,11 @@
+import browser
+
 // A hidden tab gets no frames, so a longer gap than this is taken as a pause.
 pub const longest_frame = 250ms
 const longest_frame_ms = F64(longest_frame.ms())
+
+// The time on the clock that frames and events are stamped by.
+pub fn now_ms() -> F64 { window.performance.now() }
 
 // Calls `show` on each frame with the time so far, until `total_ms` have passed.
 pub fn animate(total_ms: F64, show: fn(F64)) {

@@ -2,6 +2,7 @@
 import widgets/shortcuts { Command, Keys, Listener }
 import ./addresses
 import ./game { Move, Phase }
+import ./presses
 import ./puzzle { Answer }
 import ./session
 import ./words
@@ -35,10 +36,10 @@ pub fn press(event: KeyEvent) {
   // The next button has the focus and takes Enter itself, until a click leaves nothing focused.
   if event.key == "Enter" and event.target_is_self and onward(game.phase) is some(move) {
     event.prevent_default()
-    session.play(move)
+    presses.make(move, event.time_stamp)
   }
 
   if @listener.press(event, commands(game.puzzles[game.index].choices())) is some(answer) {
-    session.play(:guess(answer))
+    if not event.repeat { presses.make(:guess(answer), event.time_stamp) }
   }
 }

@@ -3,6 +3,7 @@ import icons { Icon }
 import ./game { Game, Move }
 import ./lives { questions_per_shape }
 import ./markers { CloseUp }
+import ./presses
 import ./puzzle { Puzzle }
 import ./session
 import ./stage { Stage }
@@ -112,5 +113,18 @@ view Choices(puzzle: Puzzle) {
 }
 
 view MoveButton(move: Move, children: view(), ...button) {
-  <button on.click={session.play(move)} ...>children()</button>
+  // A click comes when the pointer or Space is let go, but the press was made when that went down.
+  var down_ms: F64? = none
+
+  <button
+    on.pointerdown={@down_ms = event.time_stamp}
+    on.keydown={
+      if not event.repeat { @down_ms = event.time_stamp }
+      if event.repeat and event.key == " " { event.prevent_default() }
+    }
+    on.click={presses.make(move, @down_ms.take() else event.time_stamp)}
+    ...
+  >
+    children()
+  </button>
 }

@@ -83,7 +83,7 @@ test "the clock waits while the tab is hidden" {
 test "Study has no clock" {
   tab = open("/")
   tab.click("Study, no clock")
-  tab.click("Play today’s knots")
+  player.start(tab, "Play today’s knots")
   tab.click("Look")
   wait(10m)
   expect tab.count(css(".trail")) == 4 and tab.count(css(".fuse")) == 0
@@ -118,7 +118,8 @@ test "with reduced motion, the dye arrives at once" {
   tab = open_blank_tab()
   tab.set_reduced_motion(true)
   tab.visit("/")
-  for label in ["Play today’s knots", "Look", "4"] { tab.click(label) }
+  player.start(tab, "Play today’s knots")
+  for label in ["Look", "4"] { tab.click(label) }
 
   expect tab.count(css(".dyed")) == 4 and tab.is_visible("1 right")
 }
@@ -158,7 +159,8 @@ test "a knot of one ribbon has its own verdict, in the color of its mark" {
 test "going straight from one game to another carries no dye into the look" {
   tab = start_today()
   player.finish_with_nine_right(tab)
-  for label in ["Play fresh knots", "Look", "1"] { tab.click(label) }
+  player.start(tab, "Play fresh knots")
+  for label in ["Look", "1"] { tab.click(label) }
 
   wait(10s)
   expect tab.count(css(".dyed")) > 0

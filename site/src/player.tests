@@ -1,5 +1,5 @@
 // Steps that the page tests share.
-import test_tabs { BrowserTab, css, open_tab }
+import test_tabs { BrowserTab, css, open_tab, wait }
 
 pub fn open(address: Str) -> BrowserTab {
   tab = open_tab(address)
@@ -7,10 +7,16 @@ pub fn open(address: Str) -> BrowserTab {
   tab
 }
 
+// Opens a game by a button or a link, and waits until it takes moves.
+pub fn start(tab: BrowserTab, label: Str) {
+  tab.click(label)
+  wait(500ms)
+}
+
 // A test's clock starts on March 1, 2027.
 pub fn start_today() -> BrowserTab {
   tab = open("/")
-  tab.click("Play today’s knots")
+  start(tab, "Play today’s knots")
   tab
 }
 

@@ -41,6 +41,10 @@ pub fn play(move: Move) {
   @saved_games.set(games)
 }
 
+pub fn end_look() { play(:cover) }
+
+pub fn end_dye() { play(:judge) }
+
 // This saves only what's been cleared, so it can't write over a game or a best.
 pub fn clear_history() {
   read_again()

@@ -30,7 +30,7 @@ pub view Stage(game: Game) {
       await frames.animate(dye.total_ms(@strands), ms => @dyed_ms = ms)
     }
 
-    session.play(:judge)
+    session.end_dye()
   }
 
   <div class="easel">
@@ -106,7 +106,7 @@ view Fuse(seconds: Int) {
       count_time()
     }
 
-    session.play(:cover)
+    session.end_look()
   }
 
   <div class="fuse" role="timer">
