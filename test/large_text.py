@@ -1,6 +1,8 @@
 #!/usr/bin/env -S python3 -B
 """Every look has to show the whole knot and its answers, at the browser's font sizes 16 to 24. A
 page test can't set those, so this plays the built site."""
+import random
+
 from chromium import Tab, launch
 
 # The keys that answer each question correctly.
@@ -25,10 +27,9 @@ def start(browser, deal):
     return tab
 
 
-def expect_in_view(tab, case):
-    tab.wait_for(".choices")
+def expect_in_view(tab, selector, case):
     width, height = tab.run("[visualViewport.width, visualViewport.height]")
-    for box in tab.boxes(f"{KNOT}, .choices button"):
+    for box in tab.boxes(selector):
         assert 0 <= box["left"] < box["right"] <= width, (case, box)
         assert 0 <= box["top"] < box["bottom"] <= height, (case, box)
 
@@ -37,7 +38,14 @@ def look(tab, size, width, height):
     set_up(tab, size, width, height)
     case = (size, width, height, tab.texts(".round, h2"))
     tab.press("Enter")
-    expect_in_view(tab, case)
+    tab.wait_for(".choices")
+    expect_in_view(tab, f"{KNOT}, .choices button", case)
+
+    # The clock runs wherever the page is scrolled to.
+    for top in [0, 10_000]:
+        tab.run(f"scrollTo(0, {top})")
+        expect_in_view(tab, KNOT, case)
+
     knot = tab.boxes(KNOT)[0]["width"]
     set_up(tab, 16, width, height)
     assert 2 * knot >= tab.boxes(KNOT)[0]["width"], (case, knot)
@@ -75,5 +83,25 @@ def check_reported_windows(browser):
     climb.close()
 
 
+def draw_window(rng):
+    """Half of the sides are at or just beside a limit, or a place where the layout changes."""
+    while True:
+        width = rng.choice([rng.randint(320, 1400), rng.choice([320, 567, 568, 640, 641, 960])])
+        height = rng.choice([rng.randint(320, 1000), rng.choice([320, 380, 400, 640, 641, 960])])
+        if width >= 568 or height >= 400:
+            return rng.choice([16, 24, rng.randint(17, 23)]), width, height
+
+
+def check_drawn_windows(browser, seed):
+    rng = random.Random(seed)
+    for deal, keys in RIGHT.items():
+        tab = start(browser, deal)
+        for key in keys:
+            look(tab, *draw_window(rng))
+            answer(tab, key)
+        tab.close()
+
+
 with launch() as browser:
     check_reported_windows(browser)
+    check_drawn_windows(browser, seed=1)
