@@ -6,6 +6,7 @@ A game is six knots, from a small tablet to a carpet page. Press **Look**, and t
 
     stet run --watch    # serves it
     stet test           # some tests need Chromium
+    stet test --scripts # also plays the built site, with Python
     stet prove
     stet release        # writes the site to site/dist
 
@@ -94,7 +95,7 @@ Those proofs stop at the browser's storage. Saving the diary, and reading the la
 - That a timed look shows the knot for its allotted time in all, to within a frame, however often the help or another screen interrupts it. The tests' clock is simulated, and drawing takes no time on it.
 - That the help's words agree with what changing a junction does.
 - How long each look is, the clock, the dye, the keys, links, the list of scores and the loom.
-- That each look shows the whole knot and its answers, in windows down to 320 by 400.
+- That each look shows the whole knot and its answers, at the browser's font sizes 16 to 24, in windows down to 320 by 400 and down to 568 by 320. The knot is at least half as wide as at size 16, and the words round it shrink where there's no room for them.
 - When Clear history shows, what it asks, and that the chosen pace stays.
 - That the results' score and buttons come above the knots, and need no scrolling at 390 by 750 or 1280 by 800.
 

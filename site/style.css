@@ -49,5 +49,20 @@ dialog { background: var(--paper) }
 
 /* handles.stet asks the same question, to turn the arrow keys with the knot. */
 @media (orientation: portrait) and (max-width: 40rem) {
-  .easel > svg { width: 100cqh; height: 100cqw; rotate: 90deg }
+  :not(.play) > .easel > svg { width: 100cqh; height: 100cqw; rotate: 90deg }
+}
+
+/* A question has to be seen whole, so its layout goes by the window and not by the font size. It
+   needs 20 by 25rem, or 35.5 by 20rem with the words beside the knot, and larger text shrinks until
+   that fits. The help can scroll, so it keeps its size. */
+:root:has(.play):not(:has(dialog[open])) { font-size: min(1rem, max(16px, var(--rem-that-fits))) }
+
+:root { --rem-that-fits: min(100vw / 20, 100svh / 25) }
+
+@media (min-aspect-ratio: 3 / 2) and (max-height: 640px) {
+  :root { --rem-that-fits: min(100vw / 35.5, 100svh / 20) }
+}
+
+@media (orientation: portrait) and (max-width: 640px) {
+  .play > .easel > svg { width: 100cqh; height: 100cqw; rotate: 90deg }
 }

@@ -27,7 +27,7 @@ h2 { font-size: clamp(1.2rem, 4vw, 1.85rem); font-weight: 500; line-height: 1.2 
 
 .controls, .choices { display: flex; justify-content: center; gap: 0.5rem; outline: none }
 .controls > * { scroll-margin-bottom: 0.5rem }
-.controls button { min-width: 9rem; height: 3.25rem; font-size: 1.1rem }
+.controls button { min-width: min(9rem, 40vw); height: 3.25rem; font-size: 1.1rem }
 .choices button { border: 1px solid var(--gold); background: var(--paper) }
 .choices button:hover { background: color-mix(in oklab, var(--gold) 30%, var(--paper)) }
 .controls .numbers button { min-width: min(4rem, 16vw); padding-inline: 0; font-size: 1.6rem }
@@ -38,7 +38,7 @@ h2 { font-size: clamp(1.2rem, 4vw, 1.85rem); font-weight: 500; line-height: 1.2 
 }
 
 /* In a short, wide window the words go beside the knot. */
-@media (min-aspect-ratio: 3 / 2) and (max-height: 40rem) {
+@media (min-aspect-ratio: 3 / 2) and (max-height: 640px) {
   .play { grid-template: auto 1fr auto auto / minmax(0, 1fr) 21rem; column-gap: 1.25rem }
   .play > :global(.easel) { grid-row: 1 / -1 }
   .prompt { grid-area: 2 / 2; flex-direction: column; gap: 0.25rem }

@@ -15,6 +15,6 @@ b { font-variant-numeric: lining-nums tabular-nums }
 small { font-size: inherit }
 
 /* Chips with their words have to fit five in a row below the knot, and two in a row beside it. */
-@media (48rem < width < 64rem), (width > 48rem) and (min-aspect-ratio: 3 / 2) and (max-height: 40rem) {
+@media (48rem < width < 64rem), (width > 48rem) and (min-aspect-ratio: 3 / 2) and (max-height: 640px) {
   button { gap: 0.2rem; padding: 0 0.4rem; font-size: 0.8rem }
 }
