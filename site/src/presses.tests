@@ -136,3 +136,28 @@ test "a game that's opened by its address or by Back takes a press at once" {
   tab.press("3")
   expect tab.is_visible("Skip the dye")
 }
+
+fn let_the_dye_end(tab: BrowserTab) {
+  expect tab.is_visible("Skip the dye")
+  for _ in 0..200 {
+    if tab.count(css(".breaks")) == 0 { wait(100ms) }
+  }
+}
+
+test "a late press on Skip the dye doesn't skip the verdict" {
+  set_time_limit(120s)
+  tab = open("/?game=77")
+  for label in ["Look", "3"] { tab.click(label) }
+
+  let_the_dye_end(tab)
+  wait(100ms)
+  click_controls(tab)
+  wait(200ms)
+  tab.press("enter")
+  expect tab.is_visible("Right: there are 3 ribbons.") and tab.count(css(".dyed")) == 3
+  wait(700ms)
+  tab.click("Change one junction")
+  answer(tab, "Split one")
+  tab.click("Next knot")
+  expect tab.is_visible("Knot 2 of 6")
+}
