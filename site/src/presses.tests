@@ -1,5 +1,5 @@
 // Clicks and keys that come too soon to have been meant for what's on show.
-import test_tabs { BrowserTab, css, wait }
+import test_tabs { BrowserTab, css, open_blank_tab, wait }
 import ./player { answer, go_on, open }
 
 with test_tabs
@@ -160,4 +160,25 @@ test "a late press on Skip the dye doesn't skip the verdict" {
   answer(tab, "Split one")
   tab.click("Next knot")
   expect tab.is_visible("Knot 2 of 6")
+}
+
+test "whichever verdict the dye ends at, presses count after just half a second" {
+  set_time_limit(120s)
+  tab = open("/?game=77")
+
+  // These are a count, a follow-up, pins and the last question.
+  player.play_right(tab, until: each(0, 1, 2, 11))
+  for key in ["enter", "1"] { tab.press(key) }
+
+  let_the_dye_end(tab)
+  expect_half_second(tab)
+}
+
+test "with reduced motion, a verdict can be left at once" {
+  tab = open_blank_tab()
+  tab.set_reduced_motion(true)
+  tab.visit("/?game=77")
+  for key in ["enter", "3", "enter"] { tab.press(key) }
+
+  expect tab.is_visible("Did that split a ribbon, or join two?")
 }
