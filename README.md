@@ -109,6 +109,7 @@ Those proofs stop at the browser's storage. Saving the diary, and reading the la
 - A press that's made before a game or a climb is on show makes no move in it. If a button or a link on the page opened it, nor does one in its first half second. A press is timed from when it goes down, so holding it doesn't make it count.
 - Tabs that have the same game open keep in step. A timed look goes to the tab that started it, either tab may then answer, and a guess in one moves the others on.
 - Knots aren't saved, so a change to how they're dealt would change what old links and saved games show. seeds.tests fails if that happens to one of its games.
+- When the dye ends by itself, clicks and Enter don't move on for half a second. After a skip, or with reduced motion, they work at once.
 - With reduced motion, the dye arrives at once. Pressing a ribbon's chip shows it alone.
 - Enter moves on unless another control has the focus, such as a ribbon's chip.
 - The loom shows the knot in its address, and says so if that's damaged. Undo goes back through the last 200 knots that it has shown since the page was loaded. It saves nothing and has no Redo, so its knot lasts only in the open page and in that address.

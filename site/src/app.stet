@@ -4,7 +4,6 @@ import widgets/dialog
 import widgets/toasts
 import ./addresses
 import ./diary { Diary }
-import ./frames
 import ./game { Game, Mode, Pace, Seed }
 import ./help { Help }
 import ./keyboard
@@ -83,9 +82,9 @@ view GameScreen(seed: Seed, pace: Pace, mode: Mode) {
     await next_draw()
     if router.arrival == :pushed {
       _ = await Window.next_frame()
-      presses.count_after_pause(frames.now_ms())
+      presses.count_after_pause()
     } else {
-      presses.count_from(frames.now_ms())
+      presses.count_from_now()
     }
   }
 

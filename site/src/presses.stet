@@ -1,5 +1,6 @@
 // A click or a key makes a move only if it was meant for what's on show. A busy page hears of a
 // press late, so each is judged by when it was made, in milliseconds on the frames' clock.
+import ./frames
 import ./game { Move }
 import ./session
 
@@ -14,7 +15,7 @@ pub fn make(move: Move, made_ms: F64) {
 
 pub fn ignore_all() { @counts_from_ms = none }
 
-pub fn count_from(shown_ms: F64) { @counts_from_ms = shown_ms }
+pub fn count_from_now() { @counts_from_ms = frames.now_ms() }
 
 // For a button that has come up where the player may still be pressing another.
-pub fn count_after_pause(shown_ms: F64) { count_from(shown_ms + pause_ms) }
+pub fn count_after_pause() { @counts_from_ms = frames.now_ms() + pause_ms }

@@ -5,6 +5,7 @@ import ./frames
 import ./game { Game, Phase }
 import ./markers { Breaks, Cloth, Peephole, PeepholeStencil, Pin, Ring }
 import ./picture { Picture }
+import ./presses
 import ./puzzle { Puzzle }
 import ./session
 import ./showing
@@ -28,6 +29,9 @@ pub view Stage(game: Game) {
 
     if not frames.prefers_stillness() {
       await frames.animate(dye.total_ms(@strands), ms => @dyed_ms = ms)
+
+      // The next button is about to take the place of Skip.
+      presses.count_after_pause()
     }
 
     session.end_dye()
