@@ -1,4 +1,4 @@
-import test_tabs { css, open_blank_tab, wait }
+import test_tabs { BrowserTab, css, open_blank_tab, wait }
 import ./player { answer, go_on, open, start_today }
 
 with test_tabs
@@ -78,6 +78,34 @@ test "the clock waits while the tab is hidden" {
   tab.show()
   wait(200ms)
   expect tab.texts(css(".fuse")) == ["7 s"]
+}
+
+fn hide_for(tab: BrowserTab, time: Duration) {
+  tab.hide()
+  wait(time)
+  tab.show()
+}
+
+test "hiding the tab uses none of a look, however often or for however long" {
+  set_time_limit(120s)
+  (count, time, opens_help) = each((8, 1500ms, false), (1, 1m, false), (2, 1500ms, true))
+  tab = open("/?game=77&pace=glance")
+  tab.click("Look")
+  for hiding in 0..count {
+    wait(150ms)
+    if opens_help and hiding == 1 {
+      tab.click("How it works")
+      wait(1s)
+      tab.click("Got it")
+    }
+
+    hide_for(tab, time)
+  }
+
+  wait(3900ms - 150ms * count)
+  expect tab.count(css(".trail")) == 3
+  wait(200ms)
+  expect tab.count(css(".trail")) == 0 and tab.is_visible("Time’s up. What’s your best guess?")
 }
 
 test "Study has no clock" {
