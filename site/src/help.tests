@@ -80,9 +80,23 @@ test "the help leaves a look with no clock as it is" {
   expect ribbons_drawn(tab) == 3
 }
 
-type Interruption = help(is_escaped: Bool) | loom | loom_behind_help
+type Interruption =
+  | help(is_escaped: Bool)
+  | loom
+  | loom_behind_help
+  | hidden(Duration)
+  | hidden_with_help
 
-const interruptions: List<Interruption> = [:help(false), :help(true), :loom, :loom_behind_help]
+const interruptions: List<Interruption> = [
+  :help(false),
+  :help(true),
+  :loom,
+  :loom_behind_help,
+  :hidden(30ms),
+  :hidden(1230ms),
+  :hidden_with_help,
+]
+
 const frame = 100ms
 
 fn stay_away(tab: BrowserTab) {
@@ -107,6 +121,17 @@ fn interrupt(tab: BrowserTab, interruption: Interruption) {
       for label in ["Loom", "How it works"] { tab.click(label) }
 
       tab.back()
+      stay_away(tab)
+      close_help(tab, :button)
+    }
+    :hidden(time) => {
+      tab.hide()
+      wait(time)
+      tab.show()
+    }
+    :hidden_with_help => {
+      tab.click("How it works")
+      interrupt(tab, :hidden(1s))
       stay_away(tab)
       close_help(tab, :button)
     }
@@ -141,15 +166,16 @@ test "however a look is interrupted, the knot shows for its allotted time, to wi
   expect tab.count(css(".easel .trail")) == 0 and tab.is_visible(times_up)
 }
 
-test "opening the help between one frame and the next wins no time" {
+test "opening the help or hiding the tab between one frame and the next wins no time" {
   set_time_limit(120s)
+  interruption = each(Interruption.help(true), Interruption.hidden(1s))
   tab = open("/?game=77&pace=glance")
   tab.click("Look")
   var glimpses = 0
   while ribbons_drawn(tab) > 0 and glimpses < 60 {
     wait(80ms)
     glimpses += 1
-    interrupt(tab, :help(true))
+    interrupt(tab, interruption)
   }
 
   expect glimpses == 50 and tab.is_visible(times_up)
