@@ -92,7 +92,7 @@ Those proofs stop at the browser's storage. Saving the diary, and reading the la
 - That a climb's answers are as even as a game's, and unrelated to the game with its number.
 - That the searches finish. They have no limit, so a test weaves every count and follow-up in every shape, in enough ways that a climb can't run out. Symmetry rules out some counts in some shapes, so a new shape has to pass it.
 - That a replay's mark appears in its results, its challenge and the list of scores.
-- That a timed look shows the knot for its allotted time in all, to within a frame, however often the help or another screen interrupts it. The tests' clock is simulated, and drawing takes no time on it.
+- That a timed look shows the knot for its allotted time in all, to within a frame, however often the help, another screen or hiding the tab interrupts it. The tests' clock is simulated, and drawing takes no time on it.
 - That the help's words agree with what changing a junction does.
 - How long each look is, the clock, the dye, the keys, links, the list of scores and the loom.
 - That each look shows the whole knot and its answers, at the browser's font sizes 16 to 24, in windows down to 320 by 400 and down to 568 by 320. The knot is at least half as wide as at size 16, and the words round it shrink where there's no room for them.

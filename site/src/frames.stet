@@ -1,6 +1,6 @@
 import browser
 
-// A hidden tab gets no frames, so a longer gap than this is taken as a pause.
+// A longer gap between frames than this is taken as a pause, as when the device has been asleep.
 pub const longest_frame = 250ms
 const longest_frame_ms = F64(longest_frame.ms())
 

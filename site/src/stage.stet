@@ -1,4 +1,5 @@
 // The knot that's being asked about, with the clock for the look and the running of the dye.
+import tab
 import ./curves { middle }
 import ./dye
 import ./frames
@@ -100,7 +101,7 @@ view Fuse(seconds: Int) {
 
   // The clock runs from when the knot is drawn until it goes, even if that's between two frames.
   task burn {
-    run while not session.is_paused
+    run while tab.visible and not session.is_paused
 
     await next_draw()
     @counted_until = Clock.monotonic()
