@@ -23,7 +23,7 @@ claim never uses Game.mark_as_replay except [Diary.play]
 claim never uses Game.restore except [Diary.catch_up]
 claim never uses Game.new except [Diary.resume]
 claim never uses Diary.new except [saving.join]
-claim never uses Storage.set except [session.play, session.clear_history]
+claim never uses Storage.set except [session.play, session.clear_history, session.save_spare]
 
 // Nor can one go round the rule for which presses count. The other moves are a timer's.
 claim never uses session.play except [presses.make, session.end_look, session.end_dye]

@@ -314,7 +314,7 @@ fn Diary.record(edit self, game: Game) {
   @entries.truncate(most_entries)
 
   // A game that was cleared and then forgotten may be played again in just the same way.
-  @cleared.retain(other => other != entry)
+  @cleared.retain(other => not other.is_of(game))
   if game.mode == :climb and not game.is_replay and game.final_score() is some(score) {
     @bests[game.pace] = max(score, @bests.get(game.pace) else score)
   }

@@ -1,6 +1,7 @@
 // The diary is saved in three parts, since a tab may still be running an older page, whose saves
 // drop what it doesn't know. If they shared a part with the games, such a save would turn climbs
-// into games, lose the bests and bring cleared scores back.
+// into games, lose the bests and bring cleared scores back. The games have to stay where those
+// pages save them, so they have a spare copy too.
 import json { Json }
 import ./diary { Diary, Entry }
 import ./game { Pace }
@@ -38,4 +39,34 @@ pub fn join(games: Games, climbs: Climbs, cleared: Cleared) -> Diary {
   }
 
   Diary(entries, climbs.bests, cleared.entries)
+}
+
+// No page takes a guess back, so a game with fewer than its copy was forgotten and begun again.
+fn is_copy_of(spare: Entry, entry: Entry) -> Bool {
+  (spare.seed, spare.pace, spare.mode) == (entry.seed, entry.pace, entry.mode)
+    and spare.guesses.size <= entry.guesses.size
+}
+
+fn are_alike(one: Entry, other: Entry) -> Bool { Entry { ..one, is_replay: other.is_replay } == other }
+
+fn mended(entry: Entry, spare: Games, cleared: Cleared) -> Entry {
+  finished = spare.entries.first_where(it => is_copy_of(it, entry) and it.final_score is not none)
+  is_replay = entry.is_replay
+    or spare.entries.any(it => it.is_replay and is_copy_of(it, entry))
+    or cleared.entries.any(it => it.is_replay and are_alike(it, entry))
+  Entry { ..(finished else entry), is_replay }
+}
+
+// Undoes what an older page's save may have done to the games: dropped a replay's mark, or written
+// over a finished game's last guess. A game that was cleared, before that or after, stays cleared.
+pub fn mend(games: Games, spare: Games, cleared: Cleared) -> (Games, Cleared) {
+  var entries = List<Entry>(), gone = copy cleared.entries
+  for entry in games.entries {
+    whole = mended(entry, spare, cleared)
+    was_cleared = cleared.entries.any(it => are_alike(it, entry) or are_alike(it, whole))
+    if was_cleared and not gone.has(whole) { gone.push(whole) }
+    entries.push(whole)
+  }
+
+  (Games { entries }, Cleared { entries: gone })
 }

@@ -10,7 +10,11 @@ live saved_climbs =
 
 live saved_cleared = storage.slot("ribbons-cleared", Cleared {})
 
-pub live history = saving.join(@saved_games.value, @saved_climbs.value, @saved_cleared.value)
+// Nothing that the player did is lost if just this can't be saved.
+live spare_games = storage.slot("ribbons-spare", Games {}, shows_notice: false)
+
+live mended = saving.mend(@saved_games.value, @spare_games.value, @saved_cleared.value)
+pub live history = saving.join(@mended.0, @saved_climbs.value, @mended.1)
 
 pub var current: Game? = none
 
@@ -54,11 +58,24 @@ pub fn clear_history() {
   @saved_cleared.set(cleared)
 }
 
+// This runs as the page loads too, since an older page may have saved marks that have no copy yet.
+task follow_games {
+  restart on @saved_games.value
+
+  save_spare()
+}
+
+pub fn save_spare() {
+  read_again()
+  if @mended.0 != @spare_games.value { @spare_games.set(@mended.0) }
+}
+
 // Another tab may have saved, without this one having heard yet.
 fn read_again() {
   @saved_games.read_again()
   @saved_climbs.read_again()
   @saved_cleared.read_again()
+  @spare_games.read_again()
 }
 
 fn follow_other_tabs() {
