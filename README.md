@@ -77,11 +77,16 @@ Whenever the first screen shows latest scores or an offer to carry on, **Clear h
 - A finished game that's been cleared stays cleared until it's forgotten, and each number in the latest scores is the score of a game that isn't cleared. That the list has each such game just once, and nothing more, is only tested.
 - Whatever has been cleared, a look or a guess that's taken brings an offer to carry on, unless it's the last guess. That one puts the score at the head of the list, if this isn't a climb.
 
-The compiler checks that every move and every replay's mark goes through the diary, and that only playing and clearing save anything. It's proved that Clear history acts only after a yes in its dialog (app.stet). That playing never clears earlier scores is only tested.
+**Proved** of reading the games back, whatever an earlier page in another tab has saved over them (saving.stet). Today's page keeps a spare copy, which counts for a game unless that now has fewer guesses, and so was forgotten and begun again:
+- A game that's a replay in the copy is still one, and no game gets a mark that it never had.
+- A game that's finished in the copy keeps its guesses and its score. If it was cleared, before that save or after it, it stays cleared, and no game is cleared that never was.
+- Keeping the copy up to date is only tested.
+
+The compiler checks that every move and every replay's mark goes through the diary, that every move but a timer's goes through the check on early presses, and that only playing, clearing and the spare copy save anything. It's proved that Clear history acts only after a yes in its dialog (app.stet). That playing never clears earlier scores is only tested.
 
 Those proofs stop at the browser's storage. Saving the diary, and reading the latest one back before each move or clearing, are only tested, so anything that lasts through a reload or reaches another tab is too. The rules can also be broken from outside:
 - The browser may be full, wiped or killed, and if two tabs save within a few milliseconds, it may lose one of the saves.
-- A tab that still runs an older page saves by its own rules. REVIEWS.md has a case.
+- A tab that still runs an older page plays by its own rules, so one from before replays were marked makes no new replay. A mark that it dropped before today's page was ever open to copy it is lost, unless that game had been cleared.
 
 **Only tested:**
 - The drawing. Tests read the SVG paths back through eight whole games and two climbs, and for random breaks in every shape. They check that the paths close, alternate and have every segment once, and they answer every question from them.
@@ -93,6 +98,7 @@ Those proofs stop at the browser's storage. Saving the diary, and reading the la
 - That the searches finish. They have no limit, so a test weaves every count and follow-up in every shape, in enough ways that a climb can't run out. Symmetry rules out some counts in some shapes, so a new shape has to pass it.
 - That a replay's mark appears in its results, its challenge and the list of scores.
 - That a timed look shows the knot for its allotted time in all, to within a frame, however often the help, another screen or hiding the tab interrupts it. The tests' clock is simulated, and drawing takes no time on it.
+- That a press makes no move before a game is on show or in either half second below, and that a later one does.
 - That the help's words agree with what changing a junction does.
 - How long each look is, the clock, the dye, the keys, links, the list of scores and the loom.
 - That each look shows the whole knot and its answers, at the browser's font sizes 16 to 24, in windows down to 320 by 400 and down to 568 by 320. The knot is at least half as wide as at size 16, and the words round it shrink where there's no room for them.
@@ -105,6 +111,7 @@ Those proofs stop at the browser's storage. Saving the diary, and reading the la
 - The browser remembers the last 100 games and climbs, each by its seed and pace. Opening one again carries on with it, or shows its score. The first screen offers to carry on with only the latest, and a reload after a guess goes on to the next question.
 - Climbs and bests are saved under a key of their own, so a tab that still runs the page from before them can't harm them.
 - What's been cleared has its own key too. A tab that still runs the page from before Clear history lists the old scores until it's reloaded, but can't bring them back anywhere else.
+- The games have a spare copy under a fourth key, so on today's page a cleared score never returns and a replay stays one, whichever earlier page another tab runs.
 - All 21 knots of a climb are woven when it's opened, which takes about half a second, and sometimes two. The page says "Weaving the knots…" meanwhile.
 - A press that's made before a game or a climb is on show makes no move in it. If a button or a link on the page opened it, nor does one in its first half second. A press is timed from when it goes down, so holding it doesn't make it count.
 - Tabs that have the same game open keep in step. A timed look goes to the tab that started it, either tab may then answer, and a guess in one moves the others on.
@@ -115,8 +122,16 @@ Those proofs stop at the browser's storage. Saving the diary, and reading the la
 - The loom shows the knot in its address, and says so if that's damaged. Undo goes back through the last 200 knots that it has shown since the page was loaded. It saves nothing and has no Redo, so its knot lasts only in the open page and in that address.
 - The game needs sight. The loom's junctions are labeled, and the arrow keys move among them. Both go by the screen when a narrow window stands the knot on end.
 
+## Limits
+- A notice, such as the one about full storage, stays until it's dismissed, and can cover the answers while the clock runs.
+- The chosen pace isn't kept until Look is pressed. The first screen opens at the pace of the latest game, even a cleared one.
+- A climb that's been forgotten can be played again and set a best, though its knots have been seen.
+- The Frontispiece is very small on a small phone, about 70 by 140 pixels at 320 by 400.
+- In a small window, scrolling up to the links at the top takes the answers out of view, though not the knot.
+- High contrast hides the clock's bar and the pips for right and wrong. The seconds and the score still show.
+
 ## The code
-It's all in site/src.
+It's all in site/src. The scripts in test/ play the built site, for what a page test can't set up.
 
 | | |
 |-|-|
@@ -124,7 +139,7 @@ It's all in site/src.
 | Making questions | shapes, designer, pins, change, puzzle |
 | Other rules | game, lives, diary, draft, words |
 | Geometry and dye | curves, paths, dye, showing |
-| State | session, saving, addresses, keyboard, frames |
+| State | session, saving, addresses, keyboard, presses, frames |
 | Screens | app, welcome, play, results, loom, help |
 | Their parts | picture, markers, stage, tally, handles, sharing |
 

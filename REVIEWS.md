@@ -1,4 +1,5 @@
 # Reviews
+The four bugs below have since been fixed, as has the late press on "Skip the dye". README.md gives the other points as limits.
 
 ## 2027-01-08, of e54ab6b
 Two small bugs. No wrong answer, score or life was found, and no panic.
