@@ -1,5 +1,5 @@
-import test_tabs { open_blank_tab, wait }
-import ./player
+import test_tabs { open_blank_tab }
+import ./player { hide_for, open }
 
 with test_tabs
 
@@ -10,15 +10,13 @@ test "today's game goes by the player's date" {
   tab = open_blank_tab()
   tab.set_time_zone(zone)
   tab.visit("/")
-  tab.hide()
-  wait(14 * 24h)
-  tab.show()
+  hide_for(tab, 14 * 24h)
   tab.click("Play today’s knots")
   expect tab.address() == "/?game={seed}&pace=gaze"
 }
 
 test "fresh knots are another game each time" {
-  tab = player.open("/")
+  tab = open("/")
   var seen = Set<Text>()
   for _ in 0..3 {
     tab.click("Play fresh knots")

@@ -1,4 +1,5 @@
 import test_tabs { css, open_blank_tab, open_tab, wait }
+import ./player { expect_in_window, press_keys, question_keys, rush_through }
 
 with test_tabs
 
@@ -47,11 +48,8 @@ test "in windows of many sizes, every look shows the whole knot and all its answ
   tab.resize(width, height)
   for _ in 0..12 {
     tab.click("Look")
-    for box in tab.bounding_boxes(css(".picture > .ribbons, .choices button")) {
-      expect 0.0 <= box.x <= F64(width) - box.width and 0.0 <= box.y <= F64(height) - box.height
-    }
-
-    for key in ["1", "enter", "enter"] { tab.press(key) }
+    expect_in_window(tab, ".picture > .ribbons, .choices button", width, height)
+    press_keys(tab, question_keys[1..])
   }
 }
 
@@ -59,18 +57,12 @@ test "five chips with their words leave the knot and the next button in the wind
   set_time_limit(120s)
   tab = open_tab("/?game=77&pace=study")
   tab.set_frame_rate(4)
-  for _ in 0..8 {
-    for key in ["enter", "1", "enter", "enter"] { tab.press(key) }
-  }
-
-  for key in ["enter", "1", "enter"] { tab.press(key) }
-
+  rush_through(tab, 8)
+  press_keys(tab, question_keys[..3])
   for (width, height) in [(800, 360), (844, 390), (800, 500), (1280, 400)] {
     tab.resize(width, height)
     expect tab.count(css(".tally button")) == 5 and tab.has_text(css(".tally"), "segments")
-    for box in tab.bounding_boxes(css(".picture > .ribbons, .controls button")) {
-      expect 0.0 <= box.y <= F64(height) - box.height
-    }
+    expect_in_window(tab, ".picture > .ribbons, .controls button", width, height)
   }
 }
 

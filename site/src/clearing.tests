@@ -1,11 +1,13 @@
 // Clearing the history from the first screen.
 import test_tabs { BrowserTab, css, open_tab }
-import ./player { answer, go_on, open, play_right }
+import ./player {
+  clear_history, lately, open, pace_buttons, play_right, play_through, progress, rush_through,
+  start, times_up,
+}
 
 with test_tabs
 
 const game_77 = "/?game=77&pace=gaze"
-const paces: List<Text> = ["Glance, 4 to 10 s", "Gaze, 8 to 20 s", "Study, no clock"]
 
 // Game 77 with every answer right, as the page saved it before there was any clearing.
 fn perfect(pace: Str, is_replay: Bool = false) -> Text {
@@ -27,13 +29,6 @@ fn open_with(entries: List<Text>) -> BrowserTab {
   tab
 }
 
-fn lately(tab: BrowserTab) -> List<Text> { tab.texts(css(".lately > *, .lately + button")) }
-
-fn clear(tab: BrowserTab) {
-  tab.click("Clear history")
-  tab.click("Clear")
-}
-
 fn look_and_leave(tab: BrowserTab, seed: Int) {
   tab.visit("/?game={seed}")
   tab.click("Look")
@@ -41,7 +36,7 @@ fn look_and_leave(tab: BrowserTab, seed: Int) {
 }
 
 fn expect_nothing_at_any_pace(tab: BrowserTab) {
-  for pace in paces {
+  for pace in pace_buttons {
     tab.click(pace)
     expect lately(tab).is_empty()
   }
@@ -54,7 +49,7 @@ test "the offer goes, and no older one takes its place" {
   for seed in [5, 6] { look_and_leave(tab, seed) }
 
   expect lately(tab) == ["Carry on from knot 1", "Clear history"]
-  clear(tab)
+  clear_history(tab)
   expect lately(tab).is_empty()
   tab.reload()
   expect lately(tab).is_empty()
@@ -76,7 +71,7 @@ test "Cancel and Escape change nothing, and Clear lasts through a reload" {
     expect lately(tab) == ["Your latest scores at Gaze: 12", "Clear history"]
   }
 
-  clear(tab)
+  clear_history(tab)
   expect lately(tab).is_empty() and tab.is_focused(css(".history"))
   tab.reload()
   expect lately(tab).is_empty()
@@ -97,16 +92,13 @@ test "every score goes, at every pace, and the next game starts a new list" {
   tab = open("/")
   for seed in 1..=8 {
     tab.visit("/?game={seed}&pace={if seed == 8 { "glance" } else { "gaze" }}")
-    for _ in 0..12 {
-      for key in ["enter", "1", "enter", "enter"] { tab.press(key) }
-    }
-
+    rush_through(tab, 12)
     expect tab.count(css(".results")) == 1
   }
 
   for press in ["Play", "Gaze, 8 to 20 s"] { tab.click(press) }
 
-  clear(tab)
+  clear_history(tab)
   expect tab.attribute("Gaze, 8 to 20 s", "aria-pressed") == "true"
   expect_nothing_at_any_pace(tab)
   tab.visit(game_77)
@@ -121,30 +113,22 @@ test "the best climb stays, and the next look brings an offer" {
   set_time_limit(120s)
   best = "Your best climb at Gaze: 2"
   tab = open("/?climb=77")
-  for label in ["1", "Joined two", "Same ribbon", "Split one", "4"] {
-    answer(tab, label)
-    go_on(tab)
-  }
-
+  play_through(tab, ["1", "Joined two", "Same ribbon", "Split one", "4"])
   tab.click("Play")
   expect lately(tab) == [best]
   tab.visit("/?climb=78")
-  for label in ["1", "Split one"] {
-    answer(tab, label)
-    go_on(tab)
-  }
-
-  progress = tab.texts(css(".play header p"))
+  play_through(tab, ["1", "Split one"])
+  left_at = progress(tab)
   tab.click("Play")
   expect lately(tab) == [best, "Carry on climbing from knot 2", "Clear history"]
-  clear(tab)
+  clear_history(tab)
   expect lately(tab) == [best]
   tab.reload()
   expect lately(tab) == [best]
   look_and_leave(tab, 5)
   expect lately(tab) == [best, "Carry on from knot 1", "Clear history"]
   tab.visit("/?climb=78")
-  expect tab.texts(css(".play header p")) == progress and not progress.has("3 lives")
+  expect progress(tab) == left_at and not left_at.has("3 lives")
 }
 
 test "another tab follows, and its next save brings no score back" {
@@ -154,7 +138,7 @@ test "another tab follows, and its next save brings no score back" {
   first.click("Play")
   second = open("/")
   expect lately(second) == ["Your latest scores at Gaze: 12", "Clear history"]
-  clear(first)
+  clear_history(first)
   expect lately(second).is_empty()
   look_and_leave(second, 5)
   for tab in [first, second] {
@@ -167,7 +151,7 @@ test "a diary from before there was clearing is cleared, and opens at the same p
   expect lately(tab) == ["Your latest scores at Glance: 12 (replay)", "Clear history"]
   tab.click("Study, no clock")
   expect lately(tab) == ["Your latest scores at Study: 12", "Clear history"]
-  clear(tab)
+  clear_history(tab)
   expect_nothing_at_any_pace(tab)
   tab.reload()
   expect tab.attribute("Glance, 4 to 10 s", "aria-pressed") == "true"
@@ -177,7 +161,7 @@ test "a diary from before there was clearing is cleared, and opens at the same p
 test "a cleared game still shows its results and makes a replay, and isn't listed again" {
   set_time_limit(120s)
   tab = open_with([perfect("study")])
-  clear(tab)
+  clear_history(tab)
   tab.visit("/?game=77&pace=study")
   expect tab.is_visible("12 of 12")
   tab.visit(game_77)
@@ -192,9 +176,9 @@ test "a game in another tab gets no look back, and is offered and listed as it g
   set_time_limit(120s)
   (playing, home) = (open(game_77), open("/"))
   playing.click("Look")
-  clear(home)
+  clear_history(home)
   playing.reload()
-  expect playing.is_visible("Time’s up. What’s your best guess?") and lately(home).is_empty()
+  expect playing.is_visible(times_up) and lately(home).is_empty()
   for press in ["3", "Skip the dye", "Change one junction"] { playing.click(press) }
 
   expect lately(home) == ["Carry on from knot 1", "Clear history"]
@@ -203,7 +187,7 @@ test "a game in another tab gets no look back, and is offered and listed as it g
 
   // The score is saved with the last guess, so going on to the results mustn't list it again.
   expect lately(home) == ["Your latest scores at Gaze: 12", "Clear history"]
-  clear(home)
+  clear_history(home)
   for press in ["Skip the dye", "See your score"] { playing.click(press) }
 
   expect playing.is_visible("12 of 12") and lately(home).is_empty()
@@ -212,7 +196,7 @@ test "a game in another tab gets no look back, and is offered and listed as it g
 test "a tab that hasn't heard of the clearing brings no score back" {
   elsewhere = open_tab("/", browser: "laptop")
   elsewhere.store(:local, "ribbons-diary", diary_text([perfect("gaze")]))
-  clear(elsewhere)
+  clear_history(elsewhere)
   tab = open_with([perfect("gaze")])
   tab.visit("/?game=5")
   tab.store(:local, "ribbons-cleared", elsewhere.stored(:local, "ribbons-cleared"), is_heard: false)
@@ -235,7 +219,7 @@ test "a tab that hasn't heard of a score or a best clears the score and keeps th
 // The page from before there was clearing rewrites the games with only the fields that it knows.
 test "a save by a tab that still runs the old page brings no score back" {
   tab = open_with([perfect("gaze")])
-  clear(tab)
+  clear_history(tab)
   looked_at = `{"seed":5,"pace":"gaze","guesses":[],"has_looked":true}`
   tab.store(:local, "ribbons-diary", diary_text([looked_at, perfect("gaze")]))
   tab.reload()
@@ -245,10 +229,10 @@ test "a save by a tab that still runs the old page brings no score back" {
 test "a clearing that couldn't be saved holds in its tab, and is saved once there's room" {
   tab = open_with([perfect("gaze")])
   tab.set_storage_full(true)
-  clear(tab)
+  clear_history(tab)
   expect lately(tab).is_empty()
   tab.set_storage_full(false)
-  player.start(tab, "Play fresh knots")
+  start(tab, "Play fresh knots")
   tab.click("Look")
   tab.visit("/")
   expect lately(tab) == ["Carry on from knot 1", "Clear history"]
@@ -258,7 +242,7 @@ test "a full diary is cleared, and stays so as its oldest games are pushed out" 
   set_time_limit(120s)
   tab = open_with(List.filled_by(100, seed => perfect("gaze").replace(":77,", ":{100 + seed},")))
   expect lately(tab) == ["Your latest scores at Gaze: 12, 12, 12, 12, 12", "Clear history"]
-  clear(tab)
+  clear_history(tab)
 
   // Game 5 pushes out game 199, which can then be begun again.
   for seed in [5, 199] {

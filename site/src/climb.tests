@@ -1,7 +1,10 @@
 // Climbs, played on the page. R is a right guess, and W is a wrong one.
-import test_tabs { BrowserTab, css, open_tab, wait }
-import ./player { answer, challenge, expect_results_in_view, go_on, open }
-import ./puzzle { Puzzle, deal_climb }
+import test_tabs { css, open_tab, wait }
+import ./player {
+  answer, challenge, climb, expect_in_window, expect_results_in_view, go_on, lately, open,
+  press_keys, progress, replay_sentence, rush_through, start, summary, times_up,
+}
+import ./puzzle { deal_climb }
 import ./words
 
 with test_tabs
@@ -9,31 +12,10 @@ with test_tabs
 const gaze = "/?climb=77&pace=gaze"
 const glance = "/?climb=77&pace=glance"
 
-fn label(puzzle: Puzzle, letter: u8) -> Text {
-  words.label(puzzle.choices().filter(choice => (choice == puzzle.truth()) == (letter == 'R'))[0])
-}
-
-// Makes each guess and moves on. Returns the lives that each verdict left.
-fn guess(tab: BrowserTab, letters: Str, from: Int = 0, seed: Int = 77) -> ignorable List<Text> {
-  puzzles = deal_climb(seed)
-  var lives = List<Text>()
-  for index, letter in letters.replace(" ", "").bytes {
-    answer(tab, label(puzzles[from + index], letter))
-    lives += tab.texts(css(".lives"))
-    go_on(tab)
-  }
-
-  lives
-}
-
-fn top(tab: BrowserTab) -> List<Text> { tab.texts(css(".play header p")) }
-
-fn summary(tab: BrowserTab) -> List<Text> { tab.texts(css(".results hgroup > *")) }
-
 test "a climb opens with three lives, and a shape's looks get shorter" {
   set_time_limit(120s)
   tab = open(gaze)
-  expect top(tab) == ["Knot 1 of 21", "3 lives", "0 right"]
+  expect progress(tab) == ["Knot 1 of 21", "3 lives", "0 right"]
   for index, briefing in [
     "Count the separate closed loops. You get 10 seconds.",
     "It’s the same knot, but the ringed junction changes. You get 10 seconds.",
@@ -44,10 +26,10 @@ test "a climb opens with three lives, and a shape's looks get shorter" {
     "Follow the ribbon from either pin. You get 10 seconds.",
   ] {
     expect tab.is_visible(briefing)
-    guess(tab, "R", from: index)
+    climb(tab, "R", from: index)
   }
 
-  expect top(tab) == ["Knot 4 of 21", "3 lives", "7 right"]
+  expect progress(tab) == ["Knot 4 of 21", "3 lives", "7 right"]
   expect tab.count(css(".pips i")) == 6 and tab.count(css(".right:first-child + .current")) == 1
 }
 
@@ -64,18 +46,17 @@ test "a climb's look lasts as long as it says, and the help stops its clock" {
   wait(2900ms)
   expect tab.count(css("main .trail")) == 1
   wait(200ms)
-  expect tab.is_visible("Time’s up. What’s your best guess?")
-  for key in ["1", "enter"] { tab.press(key) }
-
-  expect top(tab) == ["Knot 1 of 21", "3 lives", "1 right"]
+  expect tab.is_visible(times_up)
+  press_keys(tab, ["1", "enter"])
+  expect progress(tab) == ["Knot 1 of 21", "3 lives", "1 right"]
 }
 
 test "the third wrong guess ends a climb, even before a follow-up" {
   set_time_limit(120s)
   tab = open(gaze)
-  expect guess(tab, "RWRW") == ["3 lives", "2 lives", "2 lives", "1 life"]
+  expect climb(tab, "RWRW") == ["3 lives", "2 lives", "2 lives", "1 life"]
   answer(tab, "1")
-  expect top(tab) == ["Knot 3 of 21", "0 lives", "2 right"]
+  expect progress(tab) == ["Knot 3 of 21", "0 lives", "2 right"]
   tab.click("See your score")
   expect summary(tab)
     == ["2 of 42", "Your climb ended at the Tablet.", "Your best climb at Gaze: 2"]
@@ -86,7 +67,7 @@ test "the third wrong guess ends a climb, even before a follow-up" {
   expect score == "How Many Ribbons climb: 2 of 42 at Gaze" and marks == "◆◇ ◆◇ ◇"
   expect link.ends_with("?climb=77&pace=gaze")
   tab.click("Fresh climb")
-  expect top(tab) == ["Knot 1 of 21", "3 lives", "0 right"]
+  expect progress(tab) == ["Knot 1 of 21", "3 lives", "0 right"]
   expect tab.address() != gaze and tab.address().ends_with("&pace=gaze")
 }
 
@@ -99,8 +80,8 @@ test "a climb reaches the top just if a life is left after its last question" {
   )
 
   tab = open(gaze)
-  expect guess(tab, "R".repeat(39)) == List.filled(39, "3 lives")
-  lives = guess(tab, last, from: 39)
+  expect climb(tab, "R".repeat(39)) == List.filled(39, "3 lives")
+  lives = climb(tab, last, from: 39)
   if score == 42 { expect lives == List.filled(3, "3 lives") }
   expect summary(tab) == ["{score} of 42", ending, "Your best climb at Gaze: {score}"]
   expect tab.count(css(".sampler li")) == 21 and tab.count(css(".mark")) == 42
@@ -109,7 +90,7 @@ test "a climb reaches the top just if a life is left after its last question" {
 test "neither a reload during the last dye nor another tab saves the last life" {
   set_time_limit(120s)
   (first, second) = (open(gaze), open(gaze))
-  guess(first, "WW")
+  climb(first, "WW")
   for press in ["Look", "Different ribbons"] { first.click(press) }
 
   wait(500ms)
@@ -126,23 +107,16 @@ test "neither a reload during the last dye nor another tab saves the last life" 
 test "a climb at another pace is a replay and sets no best, and the game of its number isn't one" {
   set_time_limit(120s)
   tab = open(gaze)
-  guess(tab, "RWRWW")
+  climb(tab, "RWRWW")
   tab.visit(glance)
-  guess(tab, "RRRRWWW")
-  expect summary(tab) == [
-    "4 of 42",
-    "Your climb ended at the Band.",
-    "A replay: you had already seen some of these knots at another pace.",
-  ]
+  climb(tab, "RRRRWWW")
+  expect summary(tab) == ["4 of 42", "Your climb ended at the Band.", replay_sentence]
   expect challenge(tab)[0] == "How Many Ribbons climb: 4 of 42 at Glance (replay)"
   tab.visit(gaze)
   expect summary(tab)
     == ["2 of 42", "Your climb ended at the Tablet.", "Your best climb at Gaze: 2"]
   tab.visit("/?game=77&pace=study")
-  for _ in 0..12 {
-    for key in ["enter", "1", "enter", "enter"] { tab.press(key) }
-  }
-
+  rush_through(tab, 12)
   expect summary(tab).size == 2 and challenge(tab)[0].ends_with(" of 12 at Study")
 }
 
@@ -163,14 +137,9 @@ test "a climb can be finished with no room to save it" {
   set_time_limit(120s)
   tab = open(gaze)
   tab.set_storage_full(true)
-  guess(tab, "RWWW")
+  climb(tab, "RWWW")
   expect summary(tab)
     == ["1 of 42", "Your climb ended at the Tablet.", "Your best climb at Gaze: 1"]
-}
-
-fn lately(tab: BrowserTab) -> List<Text> {
-  tab.click("Play")
-  tab.texts(css(".lately > *"))
 }
 
 test "the first screen starts today's climb or a fresh one, at the chosen pace" {
@@ -196,19 +165,20 @@ test "the first screen starts today's climb or a fresh one, at the chosen pace" 
 test "a whole shape wins a life back at its verdict, and six in a row across shapes don't" {
   set_time_limit(120s)
   tab = open(gaze)
-  expect guess(tab, "WWRRRR").last() == "1 life"
-  expect lately(tab) == ["Carry on climbing from knot 4"]
-  player.start(tab, "Carry on climbing from knot 4")
-  guess(tab, "RRRRR", from: 6)
+  expect climb(tab, "WWRRRR").last() == "1 life"
+  tab.click("Play")
+  expect lately(tab) == ["Carry on climbing from knot 4", "Clear history"]
+  start(tab, "Carry on climbing from knot 4")
+  climb(tab, "RRRRR", from: 6)
   for press in ["Look", "Split one"] { tab.click(press) }
 
   wait(500ms)
-  expect top(tab) == ["Knot 6 of 21", "1 life", "9 right"]
+  expect progress(tab) == ["Knot 6 of 21", "1 life", "9 right"]
   tab.click("Skip the dye")
-  expect top(tab) == ["Knot 6 of 21", "2 lives", "10 right"]
+  expect progress(tab) == ["Knot 6 of 21", "2 lives", "10 right"]
   go_on(tab)
-  expect guess(tab, "WRRRRR R", from: 12) == List.filled(7, "1 life")
-  guess(tab, "W", from: 19)
+  expect climb(tab, "WRRRRR R", from: 12) == List.filled(7, "1 life")
+  climb(tab, "W", from: 19)
   expect summary(tab)
     == ["16 of 42", "Your climb ended at the Panel.", "Your best climb at Gaze: 16"]
   expect tab.count(css(".sampler li")) == 10
@@ -217,14 +187,16 @@ test "a whole shape wins a life back at its verdict, and six in a row across sha
 test "the best outlasts a worse climb, an unfinished one, and being forgotten" {
   set_time_limit(10m)
   tab = open(gaze)
-  guess(tab, "WWRRRR RRRRRR WRRRRR RW")
+  climb(tab, "WWRRRR RRRRRR WRRRRR RW")
   tab.visit("/?climb=78&pace=gaze")
-  guess(tab, "WWW", seed: 78)
+  climb(tab, "WWW", seed: 78)
   tab.visit("/?climb=79&pace=gaze")
-  guess(tab, "R".repeat(20), seed: 79)
-  expect lately(tab) == ["Your best climb at Gaze: 16", "Carry on climbing from knot 11"]
+  climb(tab, "R".repeat(20), seed: 79)
+  tab.click("Play")
+  expect lately(tab)
+    == ["Your best climb at Gaze: 16", "Carry on climbing from knot 11", "Clear history"]
   tab.click("Glance, 4 to 10 s")
-  expect tab.texts(css(".lately > *")) == ["Carry on climbing from knot 11"]
+  expect lately(tab) == ["Carry on climbing from knot 11", "Clear history"]
   for seed in 1..=100 {
     // With the three climbs, 97 games fill the diary.
     if seed is 98 | 99 {
@@ -236,30 +208,32 @@ test "the best outlasts a worse climb, an unfinished one, and being forgotten" {
     tab.click("Look")
   }
 
-  expect lately(tab) == ["Your best climb at Gaze: 16", "Carry on from knot 1"]
+  tab.click("Play")
+  expect lately(tab) == ["Your best climb at Gaze: 16", "Carry on from knot 1", "Clear history"]
   tab.visit(gaze)
-  expect top(tab) == ["Knot 1 of 21", "3 lives", "0 right"] and tab.is_visible("Look")
+  expect progress(tab) == ["Knot 1 of 21", "3 lives", "0 right"] and tab.is_visible("Look")
 }
 
 // The page from before there were climbs rewrites this key, with only the fields that it knows.
 test "a tab that still runs the old page sees no climb, and its save costs no life or best" {
   set_time_limit(120s)
   tab = open(gaze)
-  guess(tab, "RWRWW")
+  climb(tab, "RWRWW")
   tab.visit("/?climb=78&pace=gaze")
-  guess(tab, "W", seed: 78)
+  climb(tab, "W", seed: 78)
   expect tab.stored(:local, "ribbons-diary") == `{"entries":[]}`
   looked_at = `{"seed":78,"pace":"gaze","guesses":[],"has_looked":true}`
   tab.store(:local, "ribbons-diary", `{"entries":[` + looked_at + `]}`)
   tab.reload()
-  expect top(tab) == ["Knot 1 of 21", "2 lives", "0 right"]
+  expect progress(tab) == ["Knot 1 of 21", "2 lives", "0 right"]
+  tab.click("Play")
   expect lately(tab).first() == "Your best climb at Gaze: 2"
 }
 
 test "a tab that hasn't heard that its climb is over takes no look, and keeps the best" {
   set_time_limit(120s)
   elsewhere = open_tab(gaze, browser: "laptop")
-  guess(elsewhere, "RWRWW")
+  climb(elsewhere, "RWRWW")
   tab = open(gaze)
   tab.store(:local, "ribbons-climbs", elsewhere.stored(:local, "ribbons-climbs"), is_heard: false)
   tab.click("Look")
@@ -282,15 +256,14 @@ test "in a small window, every look shows the whole knot and all its answers" {
   tab.resize(width, height)
   for puzzle in deal_climb(77) {
     tab.click("Look")
-    for box in tab.bounding_boxes(css(".picture > .ribbons, .choices button")) {
-      expect 0.0 <= box.x <= F64(width) - box.width and 0.0 <= box.y <= F64(height) - box.height
-    }
+    expect_in_window(tab, ".picture > .ribbons, .choices button", width, height)
 
+    // These may be scrolled off the top, but mustn't run off the side.
     for box in tab.bounding_boxes(css(".play header p")) {
       expect 0.0 <= box.x <= F64(width) - box.width
     }
 
-    tab.click(label(puzzle, 'R'))
+    tab.click(words.label(puzzle.truth()))
     for _ in 0..2 { tab.press("enter") }
   }
 
@@ -302,7 +275,7 @@ test "at the top, the score and both buttons are in view without scrolling" {
   (width, height) = each((390, 750), (1280, 800))
   tab = open(gaze)
   tab.resize(width, height)
-  guess(tab, "R".repeat(42))
+  climb(tab, "R".repeat(42))
   expect tab.is_visible("You reached the top.")
   expect_results_in_view(tab, width, height)
 }

@@ -1,4 +1,5 @@
 import random
+import ./samples { pick_answer }
 import ./words
 
 type Tab = Int where 0 <= it < 3
@@ -189,17 +190,13 @@ test "saved guesses that don't fit their questions are wrong, and spare ones are
 fn climb(edit diary: Diary, seed: Seed, pace: Pace, guesses: Str) -> ignorable Game {
   var game = diary.resume(seed, pace, mode: :climb)
   for letter in guesses.bytes {
-    for move in [Move.look, Move.guess(chosen(game, letter == 'R')), Move.judge, Move.next] {
+    guess = pick_answer(game.puzzles[game.index], letter == 'R')
+    for move in [Move.look, Move.guess(guess), Move.judge, Move.next] {
       game = diary.play(game, move)
     }
   }
 
   game
-}
-
-fn chosen(game: Game, is_right: Bool) -> Answer {
-  puzzle = game.puzzles[game.index]
-  puzzle.choices().filter(choice => (choice == puzzle.truth()) == is_right)[0]
 }
 
 test "a pace's best is its highest finished climb, even if that scored nothing" {
@@ -266,7 +263,7 @@ test "however three tabs share a climb, its lives, its end and the best follow f
       (before, was) = (copy tabs[tab], copy diary)
       is_right = rng.below(100) >= run
       move = if before.has_looked() {
-        Move.guess(chosen(before, is_right))
+        Move.guess(pick_answer(before.puzzles[before.index], is_right))
       } else {
         offered(before, 0)
       }

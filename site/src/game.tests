@@ -1,3 +1,5 @@
+import ./samples { pick_answer }
+
 fn answer(edit game: Game, guess: Answer) {
   for move in [Move.look, Move.guess(guess), Move.judge, Move.next] { game.play(move) }
 }
@@ -22,17 +24,11 @@ test "a game ends after twelve questions, with looks as long as its pace says" {
   var game = Game(1, pace), looks = List<Int>()
   for index in 0..12 {
     looks.push(game.look_seconds() else 0)
-    (truth, choices) = (game.puzzles[index].truth(), game.puzzles[index].choices())
-    answer(edit game, choices.filter(choice => (choice == truth) == (index < 5))[0])
+    answer(edit game, pick_answer(game.puzzles[index], index < 5))
   }
 
   expect game.phase == :over and game.score() == 5
   expect pace.hint == "{looks.min() else 0} to {looks.max() else 0} s"
-}
-
-fn guess(game: Game, is_right: Bool) -> Answer {
-  puzzle = game.puzzles[game.index]
-  puzzle.choices().filter(choice => (choice == puzzle.truth()) == is_right)[0]
 }
 
 test "a climb has the same knots at each pace, and its looks shorten on each shape" {
@@ -43,7 +39,7 @@ test "a climb has the same knots at each pace, and its looks shorten on each sha
   for middle in [4, 4, 6, 7, 8, 10, 11] {
     for seconds in [middle + 1, middle + 1, middle, middle, middle - 1, middle - 1] {
       expect (game.look_seconds() else 0) == factor * seconds and game.lives_left() == 3
-      answer(edit game, guess(game, true))
+      answer(edit game, pick_answer(game.puzzles[game.index], true))
     }
   }
 
@@ -52,10 +48,12 @@ test "a climb has the same knots at each pace, and its looks shorten on each sha
 
 test "the guess that loses the last life finishes a climb, but still gets its dye and verdict" {
   var game = Game(77, :gaze, mode: :climb)
-  for is_right in [true, false, true, false] { answer(edit game, guess(game, is_right)) }
+  for is_right in [true, false, true, false] {
+    answer(edit game, pick_answer(game.puzzles[game.index], is_right))
+  }
 
   game.play(:look)
-  game.play(:guess(guess(game, false)))
+  game.play(:guess(pick_answer(game.puzzles[4], false)))
   expect game.phase == :dyeing and game.lives_left() == 1 and game.final_score() == 2
   game.play(:judge)
   expect game.phase == :judged and game.lives_left() == 0

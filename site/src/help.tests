@@ -1,12 +1,10 @@
 import random
 import test_tabs { BrowserTab, css, wait }
 import ./grid { opposite }
-import ./player { answer, go_on, open }
+import ./player { answer, go_on, hide_for, open, times_up }
 import ./samples { plait }
 
 with test_tabs
-
-const times_up = "Time’s up. What’s your best guess?"
 
 // The help's own pictures are outside `main`.
 fn ribbons_drawn(tab: BrowserTab) -> Int { tab.count(css("main .trail")) }
@@ -124,14 +122,10 @@ fn interrupt(tab: BrowserTab, interruption: Interruption) {
       stay_away(tab)
       close_help(tab, :button)
     }
-    :hidden(time) => {
-      tab.hide()
-      wait(time)
-      tab.show()
-    }
+    :hidden(time) => hide_for(tab, time)
     :hidden_with_help => {
       tab.click("How it works")
-      interrupt(tab, :hidden(1s))
+      hide_for(tab, 1s)
       stay_away(tab)
       close_help(tab, :button)
     }

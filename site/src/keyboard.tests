@@ -1,16 +1,14 @@
 import random
 import test_tabs { css, open_tab }
-import ./player { start_today }
+import ./player { answer, press_keys, start_today }
 
 with test_tabs
 
 test "a round can be played with Enter and the digits" {
   tab = start_today()
-  for key in ["3", "enter", "enter", "4", "2", "enter"] { tab.press(key) }
-
+  press_keys(tab, ["3", "enter", "enter", "4", "2", "enter"])
   expect tab.is_visible("Right: there are 4 ribbons.")
-  for key in ["enter", "enter", "5", "1", "enter"] { tab.press(key) }
-
+  press_keys(tab, ["enter", "enter", "5", "1", "enter"])
   expect tab.is_visible("Right: it split one ribbon in two.")
 }
 
@@ -34,7 +32,7 @@ test "a digit on another screen gives no answer" {
 
 test "Enter still moves on after a click on the knot" {
   tab = start_today()
-  player.answer(tab, "4")
+  answer(tab, "4")
   tab.click(css(".picture"))
   tab.press("enter")
   expect tab.is_visible("Did that split a ribbon, or join two?")
@@ -57,7 +55,7 @@ test "through a whole game, clicks beside the controls make no difference to the
 
 test "Enter on another control works just that control" {
   tab = start_today()
-  player.answer(tab, "4")
+  answer(tab, "4")
   tab.press_in(each("Woad, 8 segments", "How it works"), "enter")
   expect tab.count(css(`dialog, [aria-pressed="true"]`)) == 1 and tab.count(css("h2.success")) == 1
 }

@@ -1,5 +1,5 @@
 import test_tabs { BrowserTab, css, open_tab }
-import ./player { finish_with_nine_right, open, start_today }
+import ./player { finish_with_nine_right, open, press_keys, start_today }
 
 with test_tabs
 
@@ -43,8 +43,7 @@ test "Undo takes back a clearing and a change of shape" {
 test "the keys reach a junction and turn it" {
   tab = open(plain_tablet)
   tab.focus("Junction 1, crossing")
-  for key in ["left", "up", "right", "down", "down", "space"] { tab.press(key) }
-
+  press_keys(tab, ["left", "up", "right", "down", "down", "space"])
   expect tab.is_focused("Junction 11, upright break")
 }
 

@@ -4,14 +4,13 @@ import random
 import test_tabs { BrowserTab, css, open_blank_tab }
 import ./diary { Entry }
 import ./game { Pace }
-import ./player { challenge, open, play_right }
+import ./player { clear_history, expect_perfect, open, pace_buttons, play_right, replay_sentence }
 import ./puzzle { Answer, deal }
 import ./saving { Games }
 
 with test_tabs
 
 const glance = "/?game=77&pace=glance"
-const replay_sentence = "A replay: you had already seen some of these knots at another pace."
 
 const game_5 = Entry { seed: 5, pace: :gaze, guesses: [], has_looked: true, final_score: none }
 
@@ -38,7 +37,7 @@ fn finish_a_replay() -> BrowserTab {
 }
 
 fn scores(tab: BrowserTab) -> List<Text> {
-  ["Glance, 4 to 10 s", "Gaze, 8 to 20 s", "Study, no clock"].flat_map(pace => {
+  pace_buttons.flat_map(pace => {
     tab.click(pace)
     tab.texts(css(".lately span"))
   })
@@ -46,8 +45,7 @@ fn scores(tab: BrowserTab) -> List<Text> {
 
 fn expect_perfect_replay(tab: BrowserTab) {
   tab.visit(glance)
-  expect tab.is_visible("12 of 12") and tab.is_visible(replay_sentence)
-  expect challenge(tab)[0] == "How Many Ribbons: 12 of 12 at Glance (replay)"
+  expect_perfect(tab, "Glance", true)
 }
 
 test "a look in a tab from before replays were marked leaves a replay marked" {
@@ -65,8 +63,8 @@ test "a look in a tab from before replays were marked leaves a replay marked" {
 test "a look in a tab from before replays were marked brings no cleared score back" {
   set_time_limit(120s)
   tab = finish_a_replay()
-  for label in ["Glance, 4 to 10 s", "Clear history", "Clear"] { tab.click(label) }
-
+  tab.click("Glance, 4 to 10 s")
+  clear_history(tab)
   save_unmarked(tab, game_5)
   for _ in 0..2 {
     expect scores(tab).is_empty()
@@ -130,8 +128,7 @@ test "whatever old tabs do, no cleared score returns and no replay loses its mar
         tab.reload()
         tab.click("Glance, 4 to 10 s")
         if tab.is_visible("Clear history") {
-          for label in ["Clear history", "Clear"] { tab.click(label) }
-
+          clear_history(tab)
           listed.clear()
         }
       }
@@ -160,8 +157,8 @@ test "a cleared replay that had lost its mark before today's page came is cleare
 test "a cleared replay that an old tab has forgotten is a first try when it's played again" {
   set_time_limit(120s)
   tab = finish_a_replay()
-  for label in ["Glance, 4 to 10 s", "Clear history", "Clear"] { tab.click(label) }
-
+  tab.click("Glance, 4 to 10 s")
+  clear_history(tab)
   tab.store(:local, "ribbons-diary", json.encode(Games { entries: [game_5] }), is_heard: false)
   tab.visit(glance)
   play_right(tab)

@@ -1,5 +1,8 @@
-import test_tabs { BrowserTab, css, open_blank_tab, wait }
-import ./player { answer, go_on, open, start_today }
+import test_tabs { css, open_blank_tab, wait }
+import ./player {
+  answer, finish_with_nine_right, go_on, hide_for, open, play_through, rush_through, start,
+  start_today, times_up,
+}
 
 with test_tabs
 
@@ -15,7 +18,7 @@ test "the knot shows only for the length of the look" {
   expect tab.count(css(".trail")) == 4 and tab.count(css(".dyed, .breaks, .tally")) == 0
   expect tab.texts(css(".fuse")) == ["1 s"]
   wait(1s)
-  expect tab.count(css(".trail")) == 0 and tab.is_visible("Time’s up. What’s your best guess?")
+  expect tab.count(css(".trail")) == 0 and tab.is_visible(times_up)
 }
 
 test "the verdict and the score wait for the dye" {
@@ -73,17 +76,9 @@ test "the clock waits while the tab is hidden" {
   tab = start_today()
   tab.click("Look")
   wait(1500ms)
-  tab.hide()
-  wait(1m)
-  tab.show()
+  hide_for(tab, 1m)
   wait(200ms)
   expect tab.texts(css(".fuse")) == ["7 s"]
-}
-
-fn hide_for(tab: BrowserTab, time: Duration) {
-  tab.hide()
-  wait(time)
-  tab.show()
 }
 
 test "hiding the tab uses none of a look, however often or for however long" {
@@ -105,13 +100,13 @@ test "hiding the tab uses none of a look, however often or for however long" {
   wait(3900ms - 150ms * count)
   expect tab.count(css(".trail")) == 3
   wait(200ms)
-  expect tab.count(css(".trail")) == 0 and tab.is_visible("Time’s up. What’s your best guess?")
+  expect tab.count(css(".trail")) == 0 and tab.is_visible(times_up)
 }
 
 test "Study has no clock" {
   tab = open("/")
   tab.click("Study, no clock")
-  player.start(tab, "Play today’s knots")
+  start(tab, "Play today’s knots")
   tab.click("Look")
   wait(10m)
   expect tab.count(css(".trail")) == 4 and tab.count(css(".fuse")) == 0
@@ -132,10 +127,7 @@ test "only a look with no clock says to answer whenever you're ready" {
 test "a chip that shows its name says that it counts segments" {
   set_time_limit(120s)
   tab = open("/?game=77&pace=gaze")
-  for _ in 0..9 {
-    for key in ["enter", "1", "enter", "enter"] { tab.press(key) }
-  }
-
+  rush_through(tab, 9)
   answer(tab, "Split one")
   expect tab.texts(css(".tally button")) == ["Weld 8 segments", "Verdigris 10 segments"]
   tab.resize(390, 800)
@@ -146,7 +138,7 @@ test "with reduced motion, the dye arrives at once" {
   tab = open_blank_tab()
   tab.set_reduced_motion(true)
   tab.visit("/")
-  player.start(tab, "Play today’s knots")
+  start(tab, "Play today’s knots")
   for label in ["Look", "4"] { tab.click(label) }
 
   expect tab.count(css(".dyed")) == 4 and tab.is_visible("1 right")
@@ -173,11 +165,7 @@ test "each kind of answer has its own verdict" {
 test "a knot of one ribbon has its own verdict, in the color of its mark" {
   (guess, verdict, color) = each(("1", "Right", "success"), ("2", "Not quite", "danger"))
   tab = open("/?game=99999999")
-  for earlier in ["5", "Joined two", "Different ribbons", "Split one"] {
-    answer(tab, earlier)
-    go_on(tab)
-  }
-
+  play_through(tab, ["5", "Joined two", "Different ribbons", "Split one"])
   answer(tab, guess)
   expect tab.texts(css("h2.{color}")) == ["{verdict}: it’s all one ribbon."]
 }
@@ -186,8 +174,8 @@ test "a knot of one ribbon has its own verdict, in the color of its mark" {
 // so it has the first game forgotten.
 test "going straight from one game to another carries no dye into the look" {
   tab = start_today()
-  player.finish_with_nine_right(tab)
-  player.start(tab, "Play fresh knots")
+  finish_with_nine_right(tab)
+  start(tab, "Play fresh knots")
   for label in ["Look", "1"] { tab.click(label) }
 
   wait(10s)

@@ -1,10 +1,10 @@
 // Clicks and keys that come too soon to have been meant for what's on show.
 import test_tabs { BrowserTab, css, open_blank_tab, wait }
-import ./player { answer, go_on, open }
+import ./player {
+  answer, lately, open, play_right, play_through, press_keys, progress, question_keys,
+}
 
 with test_tabs
-
-fn top(tab: BrowserTab) -> List<Text> { tab.texts(css(".play header p")) }
 
 fn click_controls(tab: BrowserTab) { tab.click(css(".controls button:first-child")) }
 
@@ -17,11 +17,11 @@ test "clicking again while a climb opens uses nothing, and a later click starts 
     click_controls(tab)
   }
 
-  expect top(tab) == ["Knot 1 of 21", "3 lives", "0 right"] and tab.is_visible("Look")
+  expect progress(tab) == ["Knot 1 of 21", "3 lives", "0 right"] and tab.is_visible("Look")
   tab.reload()
-  expect top(tab) == ["Knot 1 of 21", "3 lives", "0 right"] and tab.is_visible("Look")
+  expect progress(tab) == ["Knot 1 of 21", "3 lives", "0 right"] and tab.is_visible("Look")
   tab.back()
-  expect tab.address() == "/" and tab.count(css(".lately > *")) == 0
+  expect tab.address() == "/" and lately(tab).is_empty()
   tab.click("Today’s climb")
   wait(1s)
   tab.click("Look")
@@ -31,27 +31,18 @@ test "clicking again while a climb opens uses nothing, and a later click starts 
 test "Enter pressed again after Carry on climbing or Fresh climb uses nothing" {
   set_time_limit(120s)
   tab = open("/?climb=77")
-  for label in ["1", "Joined two"] {
-    answer(tab, label)
-    go_on(tab)
-  }
-
+  play_through(tab, ["1", "Joined two"])
   tab.visit("/")
   tab.press_in("Carry on climbing from knot 2", "enter")
-  for key in ["enter", "1"] { tab.press(key) }
-
-  expect top(tab) == ["Knot 2 of 21", "2 lives", "1 right"] and tab.is_visible("Look")
+  press_keys(tab, ["enter", "1"])
+  expect progress(tab) == ["Knot 2 of 21", "2 lives", "1 right"] and tab.is_visible("Look")
   wait(1s)
-  for label in ["Same ribbon", "Split one", "4"] {
-    answer(tab, label)
-    go_on(tab)
-  }
-
+  play_through(tab, ["Same ribbon", "Split one", "4"])
   expect tab.is_visible("2 of 42")
   tab.press_in("Fresh climb", "enter")
   wait(300ms)
   tab.press("enter")
-  expect top(tab) == ["Knot 1 of 21", "3 lives", "0 right"] and tab.is_visible("Look")
+  expect progress(tab) == ["Knot 1 of 21", "3 lives", "0 right"] and tab.is_visible("Look")
 }
 
 fn saved(tab: BrowserTab) -> List<Text?> {
@@ -63,8 +54,7 @@ fn expect_half_second(tab: BrowserTab) {
   (words, diary) = (tab.texts(css(".prompt p, .controls")), saved(tab))
   for gap in [0ms, 100ms, 250ms, 149ms] {
     wait(gap)
-    for key in ["enter", "space", "1"] { tab.press(key) }
-
+    press_keys(tab, ["enter", "space", "1"])
     click_controls(tab)
     tab.press("enter")
 
@@ -89,7 +79,7 @@ test "whichever button opens a game or a climb, presses count after just half a 
 test "the results' button opens a game that waits half a second too" {
   set_time_limit(120s)
   tab = open("/?game=77")
-  player.play_right(tab)
+  play_right(tab)
   tab.click("Play fresh knots")
   expect_half_second(tab)
 }
@@ -99,8 +89,7 @@ test "wherever a game or a climb was left, carrying on waits half a second" {
   set_time_limit(5m)
   (mode, steps, is_reloaded) = (each("game", "climb"), each(1..=4), each(false, true))
   tab = open("/?{mode}=77")
-  for key in ["enter", "1", "enter", "enter"][..steps] { tab.press(key) }
-
+  press_keys(tab, question_keys[..steps])
   tab.click("Play")
   if is_reloaded { tab.reload() }
   tab.click(css(".lately a"))
@@ -167,9 +156,8 @@ test "whichever verdict the dye ends at, presses count after just half a second"
   tab = open("/?game=77")
 
   // These are a count, a follow-up, pins and the last question.
-  player.play_right(tab, until: each(0, 1, 2, 11))
-  for key in ["enter", "1"] { tab.press(key) }
-
+  play_right(tab, until: each(0, 1, 2, 11))
+  press_keys(tab, ["enter", "1"])
   let_the_dye_end(tab)
   expect_half_second(tab)
 }
@@ -178,7 +166,6 @@ test "with reduced motion, a verdict can be left at once" {
   tab = open_blank_tab()
   tab.set_reduced_motion(true)
   tab.visit("/?game=77")
-  for key in ["enter", "3", "enter"] { tab.press(key) }
-
+  press_keys(tab, ["enter", "3", "enter"])
   expect tab.is_visible("Did that split a ribbon, or join two?")
 }

@@ -1,21 +1,12 @@
 // Playing knots that have been seen at another pace is allowed, but it's marked.
-import test_tabs { BrowserTab, css }
-import ./player { answer, challenge, open, play_right }
+import test_tabs { css }
+import ./player { answer, challenge, expect_perfect, lately, open, play_right, rush_through }
 
 with test_tabs
 
 const glance = "/?game=77&pace=glance"
 const gaze = "/?game=77&pace=gaze"
 const study = "/?game=77&pace=study"
-
-const replay_sentence = "A replay: you had already seen some of these knots at another pace."
-
-fn expect_perfect(tab: BrowserTab, pace: Str, is_replay: Bool) {
-  mark = if is_replay { " (replay)" } else { "" }
-  expect tab.texts(css("h2")) == ["12 of 12"]
-  expect tab.is_visible(replay_sentence) == is_replay
-  expect challenge(tab)[0] == "How Many Ribbons: 12 of 12 at {pace}{mark}"
-}
 
 test "a game that was learned at Study is marked at Glance, and the Study game isn't" {
   set_time_limit(120s)
@@ -29,9 +20,9 @@ test "a game that was learned at Study is marked at Glance, and the Study game i
   [_, marks, link] = challenge(tab) else panic("not three lines")
   expect marks == "◆◆ ◆◆ ◆◆ ◆◆ ◆◆ ◆◆" and link.ends_with(glance)
   tab.visit("/")
-  expect tab.texts(css(".lately > *")) == ["Your latest scores at Glance: 12 (replay)"]
+  expect lately(tab) == ["Your latest scores at Glance: 12 (replay)", "Clear history"]
   tab.click("Study, no clock")
-  expect tab.texts(css(".lately > *")) == ["Your latest scores at Study: 12"]
+  expect lately(tab) == ["Your latest scores at Study: 12", "Clear history"]
   tab.visit(study)
   expect_perfect(tab, "Study", false)
 }
@@ -40,10 +31,7 @@ test "neither opening a game nor playing another seed makes a replay" {
   set_time_limit(120s)
   tab = open(study)
   tab.visit("/?game=78&pace=gaze")
-  for _ in 0..12 {
-    for key in ["enter", "1", "enter", "enter"] { tab.press(key) }
-  }
-
+  rush_through(tab, 12)
   expect tab.count(css(".results")) == 1
   tab.visit(glance)
   play_right(tab)
@@ -110,7 +98,7 @@ test "games that were saved before there were climbs keep their scores and marks
   tab = open("/")
   tab.store(:local, "ribbons-diary", `{"entries":[` + entries.join(",") + `]}`)
   tab.reload()
-  expect tab.texts(css(".lately > *")) == ["Your latest scores at Glance: 12 (replay)"]
+  expect lately(tab) == ["Your latest scores at Glance: 12 (replay)", "Clear history"]
   for has_climbed in [false, true] {
     if has_climbed {
       tab.visit("/?climb=77&pace=study")

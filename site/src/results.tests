@@ -1,5 +1,5 @@
 import test_tabs { css }
-import ./player { expect_results_in_view, finish_with_nine_right, play_right, start_today }
+import ./player { expect_results_in_view, finish_with_nine_right, open, play_right, start_today }
 
 with test_tabs
 
@@ -23,7 +23,7 @@ test "the end shows the score, and each knot with its marks" {
 }
 
 test "the next game is at the same pace" {
-  tab = player.open("/?game=20270301&pace=study")
+  tab = open("/?game=20270301&pace=study")
   finish_with_nine_right(tab)
   tab.click("Play fresh knots")
   expect tab.is_visible("Count the separate closed loops. Take your time.")
@@ -32,7 +32,7 @@ test "the next game is at the same pace" {
 test "the score and both buttons are in view without scrolling" {
   set_time_limit(5m)
   (width, height) = each((390, 750), (1280, 800))
-  tab = player.open("/?game=77")
+  tab = open("/?game=77")
   tab.resize(width, height)
   play_right(tab)
   expect tab.is_visible("12 of 12")

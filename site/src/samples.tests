@@ -1,6 +1,13 @@
-// Weaves for tests, and a second way to find their ribbons that shares no code with the tracer.
+// Weaves and answers for tests, and a second way to find ribbons that shares no code with the
+// tracer.
 import ./grid { Junction, Line, Segment, Tile }
+import ./puzzle { Answer, Puzzle }
 import ./weave { Joint, Weave }
+
+// The right answer, or the first of the wrong ones.
+pub fn pick_answer(puzzle: Puzzle, is_right: Bool) -> Answer {
+  puzzle.choices().filter(choice => (choice == puzzle.truth()) == is_right)[0]
+}
 
 pub fn tile(column: Line, row: Line) -> Tile { Tile { column, row } }
 

@@ -6,7 +6,7 @@ import sha256
 import test_tabs { css }
 import ./draft
 import ./grid { Junction, Segment }
-import ./player { answer, go_on }
+import ./player { answer, go_on, open }
 import ./puzzle { Puzzle, deal, deal_climb }
 import ./words
 
@@ -60,7 +60,7 @@ test "a game's link shows the knots on record, and takes their answers" with tes
   set_time_limit(120s)
   game = each(0..3)
   lines = recorded.utf8_lossy().lines()
-  tab = player.open("/?game={recorded_seeds[game]}&pace=study")
+  tab = open("/?game={recorded_seeds[game]}&pace=study")
   for line in lines[13 * game + 1..13 * game + 13] {
     answer(tab, line.cut_text(": ").1 else panic("no answer"))
     go_on(tab)

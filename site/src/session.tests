@@ -1,5 +1,5 @@
 import test_tabs { css, wait }
-import ./player { answer, finish_with_nine_right, go_on, start_today }
+import ./player { answer, finish_with_nine_right, go_on, lately, start_today, times_up }
 
 with test_tabs
 
@@ -12,7 +12,7 @@ test "a reload keeps the guesses, and gives no second look" {
   expect tab.is_visible("1 right") and tab.is_visible("Did that split a ribbon, or join two?")
   tab.click("Look")
   tab.reload()
-  expect tab.is_visible("Time’s up. What’s your best guess?")
+  expect tab.is_visible(times_up)
 }
 
 test "leaving a look and coming back neither wins time nor loses it" {
@@ -30,9 +30,9 @@ test "a finished game's score is kept under its pace" {
   tab = start_today()
   finish_with_nine_right(tab)
   tab.visit("/")
-  expect tab.texts(css(".lately > *")) == ["Your latest scores at Gaze: 9"]
+  expect lately(tab) == ["Your latest scores at Gaze: 9", "Clear history"]
   tab.click("Glance, 4 to 10 s")
-  expect tab.count(css(".lately > *")) == 0
+  expect lately(tab).is_empty()
   tab.visit("/?game=20270301")
   expect tab.is_visible("9 of 12")
 }
@@ -75,7 +75,7 @@ test "moving on in one tab doesn't give back a look that another has used" {
   first.click("Change one junction")
   second.reload()
   for tab in [first, second] {
-    expect tab.is_visible("Time’s up. What’s your best guess?") and not tab.is_visible("Look")
+    expect tab.is_visible(times_up) and not tab.is_visible("Look")
   }
 }
 
@@ -120,7 +120,7 @@ test "guesses that couldn't be saved aren't undone, and are saved once there's r
   tab.set_storage_full(false)
   tab.click("Look")
   tab.reload()
-  expect tab.is_visible("2 right") and tab.is_visible("Time’s up. What’s your best guess?")
+  expect tab.is_visible("2 right") and tab.is_visible(times_up)
 }
 
 test "a broken link leads to the first screen" {
@@ -136,7 +136,7 @@ test "a diary that's already in a browser is still read" {
   tab = player.open("/")
   tab.store(:local, "ribbons-diary", `{"entries":[` + "{begun},{finished}" + `]}`)
   tab.visit(shared_game)
-  expect tab.is_visible("1 right") and tab.is_visible("Time’s up. What’s your best guess?")
+  expect tab.is_visible("1 right") and tab.is_visible(times_up)
   tab.visit("/?game=20270301")
   expect tab.texts(css("h2")) == ["9 of 12"]
 }

@@ -1,17 +1,15 @@
 import json
 import test_tabs { css }
 import ./diary { Entry }
-import ./player { answer, go_on, start_today }
+import ./player {
+  answer, expect_in_window, go_on, lately, open, play_through, start_today, times_up,
+}
 
 with test_tabs
 
 test "carrying on returns to the same knot at the same pace" {
   tab = start_today()
-  for guess in ["4", "Split one", "Same ribbon"] {
-    answer(tab, guess)
-    go_on(tab)
-  }
-
+  play_through(tab, ["4", "Split one", "Same ribbon"])
   tab.click("Play")
   tab.click("Study, no clock")
   tab.click("Carry on from knot 2")
@@ -27,7 +25,7 @@ test "the same knots at another pace are another game, and opening it ends the f
   expect tab.is_visible("0 right") and tab.is_visible("Look")
   tab.click("Play")
   tab.click("Carry on from knot 1")
-  expect tab.is_visible("1 right") and tab.is_visible("Time’s up. What’s your best guess?")
+  expect tab.is_visible("1 right") and tab.is_visible(times_up)
 }
 
 test "the five latest scores are listed, with the newest first and each replay marked" {
@@ -40,16 +38,16 @@ test "the five latest scores are listed, with the newest first and each replay m
     is_replay: seed == 3,
   })
 
-  tab = player.open("/")
+  tab = open("/")
   tab.store(:local, "ribbons-diary", `{"entries":` + json.encode(entries) + `}`)
   tab.reload()
-  expect tab.texts(css(".lately > *")) == ["Your latest scores at Gaze: 3, 5, 6 (replay), 7, 8"]
+  expect lately(tab) == ["Your latest scores at Gaze: 3, 5, 6 (replay), 7, 8", "Clear history"]
 }
 
 // A phone puts the first screen's parts in another order.
 test "what a climb is comes just above its buttons, and leaves them and the paces in view" {
   set_time_limit(120s)
-  tab = player.open("/")
+  tab = open("/")
   expect tab.texts(css(".climbing")) == ["Or climb through 21 knots on three lives."]
   for (width, height) in [(390, 750), (740, 360), (1280, 800)] {
     tab.resize(width, height)
@@ -59,8 +57,6 @@ test "what a climb is comes just above its buttons, and leaves them and the pace
       expect 0.0 <= tab.bounding_box(label).y - (sentence.y + sentence.height) <= 16.0
     }
 
-    for box in tab.bounding_boxes(css(".start button")) {
-      expect 0.0 <= box.y <= F64(height) - box.height
-    }
+    expect_in_window(tab, ".start button", width, height)
   }
 }
