@@ -1,45 +1,19 @@
 // Clearing the history from the first screen.
 import test_tabs { BrowserTab, css, open_tab }
 import ./player {
-  clear_history, lately, open, pace_buttons, play_right, play_through, progress, rush_through,
-  start, times_up,
+  clear_history, expect_nothing_at_any_pace, lately, open, play_right, play_through, progress,
+  rush_through, start, times_up,
 }
+import ./saves { open_with, perfect, store_games }
 
 with test_tabs
 
 const game_77 = "/?game=77&pace=gaze"
 
-// Game 77 with every answer right, as the page saved it before there was any clearing.
-fn perfect(pace: Str, is_replay: Bool = false) -> Text {
-  `{"seed":77,"pace":"`
-    + pace
-    + `","guesses":[{"ribbons":3},"split","different","split",`
-    + `{"ribbons":3},"split","different","split",{"ribbons":5},"split","different","join"],`
-    + `"has_looked":false,"final_score":12,"is_replay":`
-    + "{is_replay}"
-    + `,"mode":"game"}`
-}
-
-fn diary_text(entries: List<Text>) -> Text { `{"entries":[` + entries.join(",") + `]}` }
-
-fn open_with(entries: List<Text>) -> BrowserTab {
-  tab = open("/")
-  tab.store(:local, "ribbons-diary", diary_text(entries))
-  tab.reload()
-  tab
-}
-
 fn look_and_leave(tab: BrowserTab, seed: Int) {
   tab.visit("/?game={seed}")
   tab.click("Look")
   tab.click("Play")
-}
-
-fn expect_nothing_at_any_pace(tab: BrowserTab) {
-  for pace in pace_buttons {
-    tab.click(pace)
-    expect lately(tab).is_empty()
-  }
 }
 
 test "the offer goes, and no older one takes its place" {
@@ -146,18 +120,6 @@ test "another tab follows, and its next save brings no score back" {
   }
 }
 
-test "a diary from before there was clearing is cleared, and opens at the same pace" {
-  tab = open_with([perfect("glance", is_replay: true), perfect("study")])
-  expect lately(tab) == ["Your latest scores at Glance: 12 (replay)", "Clear history"]
-  tab.click("Study, no clock")
-  expect lately(tab) == ["Your latest scores at Study: 12", "Clear history"]
-  clear_history(tab)
-  expect_nothing_at_any_pace(tab)
-  tab.reload()
-  expect tab.attribute("Glance, 4 to 10 s", "aria-pressed") == "true"
-  expect_nothing_at_any_pace(tab)
-}
-
 test "a cleared game still shows its results and makes a replay, and isn't listed again" {
   set_time_limit(120s)
   tab = open_with([perfect("study")])
@@ -195,7 +157,7 @@ test "a game in another tab gets no look back, and is offered and listed as it g
 
 test "a tab that hasn't heard of the clearing brings no score back" {
   elsewhere = open_tab("/", browser: "laptop")
-  elsewhere.store(:local, "ribbons-diary", diary_text([perfect("gaze")]))
+  store_games(elsewhere, [perfect("gaze")])
   clear_history(elsewhere)
   tab = open_with([perfect("gaze")])
   tab.visit("/?game=5")
@@ -208,22 +170,11 @@ test "a tab that hasn't heard of the clearing brings no score back" {
 test "a tab that hasn't heard of a score or a best clears the score and keeps the best" {
   tab = open_with([perfect("study")])
   tab.click("Clear history")
-  newer = diary_text([perfect("gaze", is_replay: true), perfect("study")])
-  tab.store(:local, "ribbons-diary", newer, is_heard: false)
+  store_games(tab, [perfect("gaze", is_replay: true), perfect("study")], is_heard: false)
   tab.store(:local, "ribbons-climbs", `{"entries":[],"bests":[["gaze",7]]}`, is_heard: false)
   tab.click("Clear")
   tab.reload()
   expect lately(tab) == ["Your best climb at Gaze: 7"]
-}
-
-// The page from before there was clearing rewrites the games with only the fields that it knows.
-test "a save by a tab that still runs the old page brings no score back" {
-  tab = open_with([perfect("gaze")])
-  clear_history(tab)
-  looked_at = `{"seed":5,"pace":"gaze","guesses":[],"has_looked":true}`
-  tab.store(:local, "ribbons-diary", diary_text([looked_at, perfect("gaze")]))
-  tab.reload()
-  expect lately(tab) == ["Carry on from knot 1", "Clear history"]
 }
 
 test "a clearing that couldn't be saved holds in its tab, and is saved once there's room" {

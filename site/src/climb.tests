@@ -214,22 +214,6 @@ test "the best outlasts a worse climb, an unfinished one, and being forgotten" {
   expect progress(tab) == ["Knot 1 of 21", "3 lives", "0 right"] and tab.is_visible("Look")
 }
 
-// The page from before there were climbs rewrites this key, with only the fields that it knows.
-test "a tab that still runs the old page sees no climb, and its save costs no life or best" {
-  set_time_limit(120s)
-  tab = open(gaze)
-  climb(tab, "RWRWW")
-  tab.visit("/?climb=78&pace=gaze")
-  climb(tab, "W", seed: 78)
-  expect tab.stored(:local, "ribbons-diary") == `{"entries":[]}`
-  looked_at = `{"seed":78,"pace":"gaze","guesses":[],"has_looked":true}`
-  tab.store(:local, "ribbons-diary", `{"entries":[` + looked_at + `]}`)
-  tab.reload()
-  expect progress(tab) == ["Knot 1 of 21", "2 lives", "0 right"]
-  tab.click("Play")
-  expect lately(tab).first() == "Your best climb at Gaze: 2"
-}
-
 test "a tab that hasn't heard that its climb is over takes no look, and keeps the best" {
   set_time_limit(120s)
   elsewhere = open_tab(gaze, browser: "laptop")

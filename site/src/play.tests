@@ -3,6 +3,7 @@ import ./player {
   answer, finish_with_nine_right, go_on, hide_for, open, play_through, rush_through, start,
   start_today, times_up,
 }
+import ./saves { store_games }
 
 with test_tabs
 
@@ -180,7 +181,7 @@ test "going straight from one game to another carries no dye into the look" {
 
   wait(10s)
   expect tab.count(css(".dyed")) > 0
-  tab.store(:local, "ribbons-diary", `{"entries":[]}`)
+  store_games(tab, [])
   tab.back()
   tab.click("Look")
   expect tab.count(css(".trail")) == 4 and tab.count(css(".dyed")) == 0

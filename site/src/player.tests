@@ -125,6 +125,13 @@ pub fn expect_perfect(tab: BrowserTab, pace: Str, is_replay: Bool) {
   expect challenge(tab)[0] == "How Many Ribbons: 12 of 12 at {pace}{mark}"
 }
 
+pub fn expect_nothing_at_any_pace(tab: BrowserTab) {
+  for pace in pace_buttons {
+    tab.click(pace)
+    expect lately(tab).is_empty()
+  }
+}
+
 pub fn expect_in_window(tab: BrowserTab, selector: Str, width: Int, height: Int) {
   boxes = tab.bounding_boxes(css(selector))
   expect not boxes.is_empty()

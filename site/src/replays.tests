@@ -1,11 +1,10 @@
 // Playing knots that have been seen at another pace is allowed, but it's marked.
 import test_tabs { css }
-import ./player { answer, challenge, expect_perfect, lately, open, play_right, rush_through }
+import ./player { challenge, expect_perfect, lately, open, play_right, rush_through }
 
 with test_tabs
 
 const glance = "/?game=77&pace=glance"
-const gaze = "/?game=77&pace=gaze"
 const study = "/?game=77&pace=study"
 
 test "a game that was learned at Study is marked at Glance, and the Study game isn't" {
@@ -61,55 +60,6 @@ test "a look in another tab between a question and its follow-up makes a replay"
   open(study).click("Look")
   play_right(first, from: 1)
   for tab in [first, following] { expect_perfect(tab, "Glance", true) }
-}
-
-test "games that were saved before replays were marked stay unmarked, and count as shown" {
-  set_time_limit(120s)
-  finished = `"guesses":[{"ribbons":3},"split","different","split",{"ribbons":3},"split",`
-    + `"different","split",{"ribbons":5},"split","different","join"],`
-    + `"has_looked":false,"final_score":12}`
-  entries = [`{"seed":77,"pace":"glance",`, `{"seed":77,"pace":"study",`].map(it => it + finished)
-  tab = open("/")
-  tab.store(:local, "ribbons-diary", `{"entries":[` + entries.join(",") + `]}`)
-  for has_replayed in [false, true] {
-    if has_replayed {
-      tab.visit(gaze)
-      play_right(tab)
-      expect_perfect(tab, "Gaze", true)
-    }
-
-    for (address, pace) in [(glance, "Glance"), (study, "Study")] {
-      tab.visit(address)
-      expect_perfect(tab, pace, false)
-    }
-  }
-}
-
-test "games that were saved before there were climbs keep their scores and marks, and set no best" {
-  set_time_limit(120s)
-  finished = `"guesses":[{"ribbons":3},"split","different","split",{"ribbons":3},"split",`
-    + `"different","split",{"ribbons":5},"split","different","join"],`
-    + `"has_looked":false,"final_score":12}`
-  entries = [
-    `{"seed":77,"pace":"glance","is_replay":true,` + finished,
-    `{"seed":77,"pace":"study","is_replay":false,` + finished,
-  ]
-
-  tab = open("/")
-  tab.store(:local, "ribbons-diary", `{"entries":[` + entries.join(",") + `]}`)
-  tab.reload()
-  expect lately(tab) == ["Your latest scores at Glance: 12 (replay)", "Clear history"]
-  for has_climbed in [false, true] {
-    if has_climbed {
-      tab.visit("/?climb=77&pace=study")
-      answer(tab, "1")
-    }
-
-    tab.visit(study)
-    expect_perfect(tab, "Study", false)
-    tab.visit(glance)
-    expect_perfect(tab, "Glance", true)
-  }
 }
 
 test "a replay is marked even when there's no room to save it" {

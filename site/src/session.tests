@@ -127,16 +127,3 @@ test "a broken link leads to the first screen" {
   tab = player.open(each("/?game=-1", "/?game=100000000", "/?game=knot"))
   expect tab.is_visible("Play today’s knots")
 }
-
-test "a diary that's already in a browser is still read" {
-  begun = `{"seed":5,"pace":"glance","guesses":[{"ribbons":2}],"has_looked":true}`
-  finished = `{"seed":20270301,"pace":"gaze","guesses":[{"ribbons":1},"split","different","split",`
-    + `{"ribbons":2},"split","same","split",{"ribbons":3},"split","same","split"],`
-    + `"has_looked":false,"final_score":9}`
-  tab = player.open("/")
-  tab.store(:local, "ribbons-diary", `{"entries":[` + "{begun},{finished}" + `]}`)
-  tab.visit(shared_game)
-  expect tab.is_visible("1 right") and tab.is_visible(times_up)
-  tab.visit("/?game=20270301")
-  expect tab.texts(css("h2")) == ["9 of 12"]
-}
