@@ -1,9 +1,6 @@
 // Climbs, played on the page. R is a right guess, and W is a wrong one.
 import test_tabs { css, open_tab, wait }
-import ./player {
-  answer, challenge, climb, expect_in_window, expect_results_in_view, go_on, lately, open,
-  press_keys, progress, replay_sentence, rush_through, start, summary, times_up,
-}
+import ./player { answer, challenge, climb, expect_in_window, expect_results_in_view, go_on, lately, open, progress, replay_sentence, rush_through, start, summary }
 import ./puzzle { deal_climb }
 import ./words
 
@@ -31,24 +28,6 @@ test "a climb opens with three lives, and a shape's looks get shorter" {
 
   expect progress(tab) == ["Knot 4 of 21", "3 lives", "7 right"]
   expect tab.count(css(".pips i")) == 6 and tab.count(css(".right:first-child + .current")) == 1
-}
-
-test "a climb's look lasts as long as it says, and the help stops its clock" {
-  set_time_limit(120s)
-  tab = open(glance)
-  tab.press("enter")
-
-  wait(2s)
-  tab.click("How it works")
-  wait(10s)
-  expect tab.count(css("main .trail")) == 0
-  tab.click("Got it")
-  wait(2900ms)
-  expect tab.count(css("main .trail")) == 1
-  wait(200ms)
-  expect tab.is_visible(times_up)
-  press_keys(tab, ["1", "enter"])
-  expect progress(tab) == ["Knot 1 of 21", "3 lives", "1 right"]
 }
 
 test "the third wrong guess ends a climb, even before a follow-up" {

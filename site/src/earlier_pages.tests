@@ -3,14 +3,9 @@ import json
 import random
 import test_tabs { BrowserTab, css, open_blank_tab }
 import ./diary { Entry }
-import ./player {
-  answer, clear_history, climb, expect_nothing_at_any_pace, expect_perfect, lately, open,
-  pace_buttons, play_right, progress, replay_sentence, times_up,
-}
+import ./player { answer, clear_history, climb, expect_nothing_at_any_pace, expect_perfect, lately, open, pace_buttons, play_right, progress, replay_sentence, times_up }
 import ./puzzle { Answer }
-import ./saves {
-  list_text, open_with, perfect, perfect_before_climbs, perfect_before_marks, store_games,
-}
+import ./saves { list_text, open_with, perfect, perfect_before_climbs, perfect_before_marks, store_games }
 import ./saving { Games }
 
 with test_tabs

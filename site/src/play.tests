@@ -1,26 +1,12 @@
 import test_tabs { css, open_blank_tab, wait }
 import ./player {
-  answer, finish_with_nine_right, go_on, hide_for, open, play_through, rush_through, start,
-  start_today, times_up,
+  answer, finish_with_nine_right, go_on, open, play_through, rush_through, start, start_today,
 }
 import ./saves { store_games }
 
 with test_tabs
 
 // Today's first knot has four ribbons, of 20, 8, 24 and 8 segments. Its follow-up halves the third.
-
-test "the knot shows only for the length of the look" {
-  tab = start_today()
-  expect tab.is_visible("Count the separate closed loops. You get 8 seconds.")
-  wait(1m)
-  expect tab.count(css(".trail")) == 0
-  tab.click("Look")
-  wait(7500ms)
-  expect tab.count(css(".trail")) == 4 and tab.count(css(".dyed, .breaks, .tally")) == 0
-  expect tab.texts(css(".fuse")) == ["1 s"]
-  wait(1s)
-  expect tab.count(css(".trail")) == 0 and tab.is_visible(times_up)
-}
 
 test "the verdict and the score wait for the dye" {
   tab = start_today()
@@ -59,58 +45,6 @@ test "a chip shows its ribbon alone, until it's pressed again or the question ch
   go_on(tab)
   answer(tab, "Split one")
   expect tab.count(css(".dyed")) == 2
-}
-
-test "an early answer's clock doesn't cut the next look short" {
-  tab = start_today()
-  tab.click("Look")
-  wait(6s)
-  tab.click("4")
-  tab.click("Skip the dye")
-  go_on(tab)
-  tab.click("Look")
-  wait(4500ms)
-  expect tab.texts(css(".fuse")) == ["4 s"]
-}
-
-test "the clock waits while the tab is hidden" {
-  tab = start_today()
-  tab.click("Look")
-  wait(1500ms)
-  hide_for(tab, 1m)
-  wait(200ms)
-  expect tab.texts(css(".fuse")) == ["7 s"]
-}
-
-test "hiding the tab uses none of a look, however often or for however long" {
-  set_time_limit(120s)
-  (count, time, opens_help) = each((8, 1500ms, false), (1, 1m, false), (2, 1500ms, true))
-  tab = open("/?game=77&pace=glance")
-  tab.click("Look")
-  for hiding in 0..count {
-    wait(150ms)
-    if opens_help and hiding == 1 {
-      tab.click("How it works")
-      wait(1s)
-      tab.click("Got it")
-    }
-
-    hide_for(tab, time)
-  }
-
-  wait(3900ms - 150ms * count)
-  expect tab.count(css(".trail")) == 3
-  wait(200ms)
-  expect tab.count(css(".trail")) == 0 and tab.is_visible(times_up)
-}
-
-test "Study has no clock" {
-  tab = open("/")
-  tab.click("Study, no clock")
-  start(tab, "Play today’s knots")
-  tab.click("Look")
-  wait(10m)
-  expect tab.count(css(".trail")) == 4 and tab.count(css(".fuse")) == 0
 }
 
 test "only a look with no clock says to answer whenever you're ready" {

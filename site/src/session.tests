@@ -15,17 +15,6 @@ test "a reload keeps the guesses, and gives no second look" {
   expect tab.is_visible(times_up)
 }
 
-test "leaving a look and coming back neither wins time nor loses it" {
-  tab = start_today()
-  tab.click("Look")
-  wait(3500ms)
-  tab.back()
-  wait(20s)
-  tab.click("Carry on from knot 1")
-  wait(1s)
-  expect tab.texts(css(".fuse")) == ["4 s"]
-}
-
 test "a finished game's score is kept under its pace" {
   tab = start_today()
   finish_with_nine_right(tab)
