@@ -70,12 +70,15 @@ class Tab:
     def visit(self, address):
         self.call("Page.navigate", url=self.origin + address)
 
-    def wait_for(self, selector):
+    def wait_until(self, condition):
         deadline = time.monotonic() + 60
-        while not self.run(f"document.querySelector({selector!r}) != null"):
-            assert time.monotonic() < deadline, f"{selector} never came"
+        while not self.run(condition):
+            assert time.monotonic() < deadline, f"{condition} never came true"
             time.sleep(0.01)
         self.draw()
+
+    def wait_for(self, selector):
+        self.wait_until(f"document.querySelector({selector!r}) != null")
 
     def texts(self, selector):
         return self.run(f"[...document.querySelectorAll({selector!r})].map(it => it.innerText)")

@@ -1,4 +1,4 @@
-import test_tabs { open_blank_tab }
+import test_tabs { css, open_blank_tab }
 import ./player { hide_for, open }
 
 with test_tabs
@@ -25,4 +25,24 @@ test "fresh knots are another game each time" {
   }
 
   expect seen.size == 3
+}
+
+test "a pace that isn't known is Gaze" {
+  tab = open("/?game=77&pace=fast")
+  expect tab.is_visible("Count the separate closed loops. You get 8 seconds.")
+  for label in ["Look", "2"] { tab.click(label) }
+
+  expect tab.is_visible("You said “2”. Here comes the dye…")
+  tab.visit("/?game=77&pace=gaze")
+  expect tab.is_visible("Did that split a ribbon, or join two?")
+}
+
+test "a damaged game's number doesn't give way to a climb's" {
+  expect open("/?game=abc&climb=77").is_visible("Play today’s knots")
+}
+
+test "an address with both a game and a knot opens the loom" {
+  tab = open("/?game=77&loom=tablet-xxxxxxxxxxxxxxxxxxxxxx")
+  expect tab.texts(css(".loom hgroup > *"))
+    == ["1 ribbon", "Press any junction to change it. Can you split the ribbon?"]
 }

@@ -1,6 +1,9 @@
 // Clearing the history from the first screen.
 import test_tabs { BrowserTab, css, open_tab }
-import ./player { clear_history, expect_nothing_at_any_pace, lately, open, play_right, play_through, progress, rush_through, start, times_up }
+import ./player {
+  clear_history, expect_nothing_at_any_pace, lately, open, play_right, play_through, progress,
+  rush_through, start, times_up,
+}
 import ./saves { open_with, perfect, store_games }
 
 with test_tabs

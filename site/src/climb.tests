@@ -1,6 +1,9 @@
 // Climbs, played on the page. R is a right guess, and W is a wrong one.
 import test_tabs { css, open_tab, wait }
-import ./player { answer, challenge, climb, expect_in_window, expect_results_in_view, go_on, lately, open, progress, replay_sentence, rush_through, start, summary }
+import ./player {
+  answer, challenge, climb, expect_in_window, expect_results_in_view, go_on, lately, open, progress,
+  replay_sentence, rush_through, start, summary,
+}
 import ./puzzle { deal_climb }
 import ./words
 

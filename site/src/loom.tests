@@ -20,6 +20,25 @@ test "a junction goes round its three states, and the page says what each did" {
   expect tab.texts(css("hgroup > *")) == ["15 ribbons", "That split a ribbon in two."]
 }
 
+test "the page says when a change leaves just one ribbon" {
+  tab = open(plain_tablet)
+  tab.click("Junction 1, crossing")
+  expect tab.texts(css("hgroup > *")) == ["2 ribbons", "That split a ribbon in two."]
+  tab.click("Junction 1, upright break")
+  expect tab.texts(css("hgroup > *"))
+    == ["1 ribbon", "That joined the last two. It’s one endless ribbon."]
+}
+
+test "Undo goes back just 200 knots" {
+  set_time_limit(5m)
+  tab = open(plain_tablet)
+  for _ in 0..201 { tab.click(css("#junction-0")) }
+
+  for _ in 0..200 { tab.click("Undo") }
+
+  expect tab.is_disabled("Undo") and tab.is_visible("Junction 1, upright break")
+}
+
 test "the work outlasts a visit to another screen, and a reload" {
   tab = open(rings)
   tab.click("Junction 1, upright break")

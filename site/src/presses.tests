@@ -1,6 +1,8 @@
 // Clicks and keys that come too soon to have been meant for what's on show.
 import test_tabs { BrowserTab, css, open_blank_tab, wait }
-import ./player { answer, lately, open, play_right, play_through, press_keys, progress, question_keys }
+import ./player {
+  answer, lately, open, play_right, play_through, press_keys, progress, question_keys,
+}
 
 with test_tabs
 

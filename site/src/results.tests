@@ -1,5 +1,11 @@
 import test_tabs { css }
-import ./player { expect_results_in_view, finish_with_nine_right, open, play_right, start_today }
+import ./player {
+  expect_results_in_view, finish_with_nine_right, open, play_right, play_through, start_today,
+  summary,
+}
+import ./puzzle { deal }
+import ./samples { pick_answer }
+import ./words
 
 with test_tabs
 
@@ -37,4 +43,20 @@ test "the score and both buttons are in view without scrolling" {
   play_right(tab)
   expect tab.is_visible("12 of 12")
   expect_results_in_view(tab, width, height)
+}
+
+test "each score has its rating" {
+  set_time_limit(120s)
+  (scores, rating) = each(
+    ((12, 12), "Flawless. The monks of Kells would have kept you."),
+    ((11, 10), "An illuminator’s eye. Hardly a ribbon got past you."),
+    ((9, 8), "A steady scribe. You’re following the thread."),
+    ((7, 6), "A promising apprentice. Try using the knot’s symmetry."),
+    ((5, 0), "The knots won this time. Look for small loops first."),
+  )
+
+  score = each(scores.0, scores.1)
+  (tab, puzzles) = (open("/?game=77"), deal(77))
+  play_through(tab, List.filled_by(12, at => words.label(pick_answer(puzzles[at], at < score))))
+  expect summary(tab) == ["{score} of 12", rating]
 }

@@ -7,6 +7,7 @@ test "a challenge has the score, and gives a friend the same knots" {
   tab = start_today()
   finish_with_nine_right(tab)
   tab.click("Challenge a friend")
+  expect tab.is_visible("Copied. Paste it to a friend.")
   [score, marks, link] = (tab.copied() else "").lines() else panic("not three lines")
   expect score == "How Many Ribbons: 9 of 12 at Gaze" and marks == "◇◆ ◆◆ ◆◆ ◆◇ ◆◆ ◆◇"
   friend = open_tab("/?{link.cut('?').1 else ""}", browser: "phone")

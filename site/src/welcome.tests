@@ -1,7 +1,9 @@
 import json
 import test_tabs { css }
 import ./diary { Entry }
-import ./player { answer, expect_in_window, go_on, lately, open, play_through, start_today, times_up }
+import ./player {
+  answer, expect_in_window, go_on, lately, open, play_through, start_today, times_up,
+}
 
 with test_tabs
 
