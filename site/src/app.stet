@@ -4,7 +4,7 @@ import widgets/dialog
 import widgets/toasts
 import ./addresses
 import ./diary { Diary }
-import ./game { Game, Mode, Pace, Seed }
+import ./game { Game, GameId }
 import ./help { Help }
 import ./keyboard
 import ./loom { Loom }
@@ -39,7 +39,7 @@ view Page() {
       match addresses.screen {
         :welcome => <Welcome/>
         :loom(code) => <Loom code={code}/>
-        :game(seed, pace, mode) => <GameScreen seed={seed} pace={pace} mode={mode}/>
+        :game(id) => <GameScreen id={id}/>
       }
     </main>
     <dialog.ConfirmDialog/>
@@ -65,20 +65,20 @@ view Masthead() {
   if session.shows_help { <Help on.close={session.set_shows_help(false)}/> }
 }
 
-view GameScreen(seed: Seed, pace: Pace, mode: Mode) {
+view GameScreen(id: GameId) {
   task open_game {
-    restart on seed, pace, mode
+    restart on id
 
     presses.ignore_all()
 
     // It's opened as a frame begins, so it's on show as soon as it's drawn. Weaving a climb holds
     // the page up, so that first lets a frame go by to say so. A hidden tab has no frames.
     if Window.is_visible() {
-      if mode == :climb { _ = await Window.next_frame() }
+      if id.mode == :climb { _ = await Window.next_frame() }
       _ = await Window.next_frame()
     }
 
-    session.open(seed, pace, mode)
+    session.open(id)
     await next_draw()
     if router.arrival == :pushed {
       _ = await Window.next_frame()
@@ -88,9 +88,9 @@ view GameScreen(seed: Seed, pace: Pace, mode: Mode) {
     }
   }
 
-  if session.current is some(game) and (game.seed, game.pace, game.mode) == (seed, pace, mode) {
+  if session.current is some(game) and game.id == id {
     if game.phase == :over { <Results game={game}/> } else { <Play game={game}/> }
-  } else if mode == :climb {
+  } else if id.mode == :climb {
     <p class="weaving" role="status">"Weaving the knots…"</p>
   }
 }

@@ -1,12 +1,15 @@
 // What's remembered of recent games and climbs. The knots aren't saved, since they follow from the
 // seed, and nor are a climb's lives, since they follow from its guesses.
 import json { Json }
-import ./game { Game, Mode, Move, Pace, Seed, dealt, is_finished, is_same_deal, leads_to, suits }
+import ./game {
+  Game, GameId, Mode, Move, Pace, Seed, dealt, is_finished, is_same_deal, leads_to, suits,
+}
 import ./puzzle { Answer }
 
 const most_entries = 100
 
-// `has_looked` is whether the look for the next guess has been started.
+// `has_looked` is whether the look for the next guess has been started. This is saved as it stands,
+// so a game's id is spelled out, and the fields that an earlier page didn't save have defaults.
 pub data Entry {
   seed: Seed,
   pace: Pace,
@@ -34,6 +37,8 @@ pub type Diary {
 
 pub Entry is Json
 
+pub fn Entry.id(self) -> GameId { GameId { seed: @seed, pace: @pace, mode: @mode } }
+
 pub fn Diary.new(
   take entries: List<Entry>,
   take bests: Map<Pace, Int>,
@@ -42,15 +47,16 @@ pub fn Diary.new(
   Diary { entries, bests, cleared }
 }
 
-spec fn position(diary: Diary, seed: Seed, pace: Pace, mode: Mode) -> Int? {
+spec fn position(diary: Diary, id: GameId) -> Int? {
   diary.entries.find_where(
-    entry => entry.seed == seed and entry.pace == pace and entry.mode == mode
+    entry => entry.seed == id.seed and entry.pace == id.pace and entry.mode == id.mode
   )
 }
 
 // A game that isn't in the diary hasn't been started.
-spec fn saved(diary: Diary, seed: Seed, pace: Pace, mode: Mode) -> Entry {
-  if position(diary, seed, pace, mode) is some(at) { return diary.entries[at] }
+spec fn saved(diary: Diary, id: GameId) -> Entry {
+  if position(diary, id) is some(at) { return diary.entries[at] }
+  GameId { seed, pace, mode } = id
   Entry { seed, pace, mode, guesses: [], has_looked: false, final_score: none }
 }
 
@@ -64,33 +70,23 @@ spec fn is_over(entry: Entry) -> Bool {
 
 // No saved guess is changed and no look is given back, until a game drops out of the last hundred.
 spec fn keeps_progress(was: Diary, now: Diary) -> Bool {
-  every seed: Seed {
-    every pace: Pace {
-      every mode: Mode {
-        (before, after) = (saved(was, seed, pace, mode), saved(now, seed, pace, mode))
-        is_forgotten = position(was, seed, pace, mode) is some(at)
-          and at >= 99
-          and position(now, seed, pace, mode) is none
-          and now.entries.size == 100
-        is_forgotten
-          or (after.guesses.starts_with(before.guesses) and looks_used(after) >= looks_used(before))
-      }
-    }
+  every id: GameId {
+    (before, after) = (saved(was, id), saved(now, id))
+    is_forgotten = position(was, id) is some(at)
+      and at >= 99
+      and position(now, id) is none
+      and now.entries.size == 100
+    is_forgotten
+      or (after.guesses.starts_with(before.guesses) and looks_used(after) >= looks_used(before))
   }
 }
 
 // A replay stays one for as long as it's remembered, and a finished game never becomes one.
 spec fn keeps_marks(was: Diary, now: Diary) -> Bool {
-  every seed: Seed {
-    every pace: Pace {
-      every mode: Mode {
-        (before, after) = (saved(was, seed, pace, mode), saved(now, seed, pace, mode))
-        is_settled = before.is_replay or is_over(before)
-        if is_settled and position(now, seed, pace, mode) is not none {
-          after.is_replay == before.is_replay
-        }
-      }
-    }
+  every id: GameId {
+    (before, after) = (saved(was, id), saved(now, id))
+    is_settled = before.is_replay or is_over(before)
+    if is_settled and position(now, id) is not none { after.is_replay == before.is_replay }
   }
 }
 
@@ -110,16 +106,10 @@ spec fn keeps_bests(was: Diary, now: Diary) -> Bool {
 
 // A finished game that's been cleared stays just as it was, and cleared, until it's forgotten.
 spec fn keeps_cleared(was: Diary, now: Diary) -> Bool {
-  every seed: Seed {
-    every pace: Pace {
-      every mode: Mode {
-        (before, after) = (saved(was, seed, pace, mode), saved(now, seed, pace, mode))
-        is_gone = is_over(before) and was.cleared.has(before)
-        if is_gone and position(now, seed, pace, mode) is not none {
-          after == before and now.cleared.has(after)
-        }
-      }
-    }
+  every id: GameId {
+    (before, after) = (saved(was, id), saved(now, id))
+    is_gone = is_over(before) and was.cleared.has(before)
+    if is_gone and position(now, id) is not none { after == before and now.cleared.has(after) }
   }
 }
 
@@ -127,22 +117,22 @@ spec fn keeps_cleared(was: Diary, now: Diary) -> Bool {
 spec fn was_shown_at_another_pace(diary: Diary, game: Game) -> Bool {
   any entry in diary.entries {
     knots_shown = (looks_used(entry) + 1) / 2
-    entry.seed == game.seed
-      and entry.mode == game.mode
-      and entry.pace != game.pace
+    entry.seed == game.id.seed
+      and entry.mode == game.id.mode
+      and entry.pace != game.id.pace
       and game.index / 2 < knots_shown
   }
 }
 
 // A damaged entry may go on past the guess that finished the game.
 spec fn has_all_that_count(game: Game, entry: Entry) -> Bool {
-  is_finished(game.mode, game.puzzles, game.guesses) and entry.guesses.starts_with(game.guesses)
+  is_finished(game.id.mode, game.puzzles, game.guesses) and entry.guesses.starts_with(game.guesses)
 }
 
 // The game has the saved guess for each of its questions, and doesn't offer a look that's been
 // used.
 spec fn is_up_to_date(diary: Diary, game: Game) -> Bool {
-  entry = saved(diary, game.seed, game.pace, game.mode)
+  entry = saved(diary, game.id)
   (game.guesses.starts_with(entry.guesses) or has_all_that_count(game, entry))
     and (game.phase != :ready or looks_used(entry) <= game.index)
 }
@@ -150,23 +140,19 @@ spec fn is_up_to_date(diary: Diary, game: Game) -> Bool {
 // The game has just the saved guesses, and their mark. It offers the next look if that's unused,
 // and no clock runs.
 spec fn is_as_saved(diary: Diary, game: Game) -> Bool {
-  entry = saved(diary, game.seed, game.pace, game.mode)
+  entry = saved(diary, game.id)
   has_mark = game.is_replay == entry.is_replay or (entry.guesses.is_empty() and not game.is_replay)
   has_guesses = game.guesses == entry.guesses or has_all_that_count(game, entry)
   has_guesses and has_mark and match game.phase {
     :ready => not entry.has_looked
-    :looking => entry.has_looked and game.pace == :study
-    :covered => entry.has_looked and game.pace != :study
+    :looking => entry.has_looked and game.id.pace == :study
+    :covered => entry.has_looked and game.id.pace != :study
     :dyeing | :judged => false
     :over => true
   }
 }
 
-fn Entry.is_of(self, game: Game) -> Bool {
-  @seed == game.seed and @pace == game.pace and @mode == game.mode
-}
-
-fn Diary.find(self, game: Game) -> Int? { @entries.find_where(entry => entry.is_of(game)) }
+fn Diary.find(self, id: GameId) -> Int? { @entries.find_where(entry => entry.id() == id) }
 
 // Whether there's a guess here that the game lacks, or a look that it's still offering.
 fn Entry.is_ahead_of(self, game: Game) -> Bool {
@@ -178,9 +164,9 @@ fn Entry.is_ahead_of(self, game: Game) -> Bool {
 // knot has two questions, and the first one's look shows it.
 fn Entry.gives_away(self, game: Game) -> Bool {
   opening = game.index / 2 * 2
-  @seed == game.seed
-    and @mode == game.mode
-    and @pace != game.pace
+  @seed == game.id.seed
+    and @mode == game.id.mode
+    and @pace != game.id.pace
     and (@guesses.size > opening or (@guesses.size == opening and @has_looked))
 }
 
@@ -190,7 +176,7 @@ pub fn Diary.catch_up(self, edit game: Game) -> ignorable Bool {
   claim if is_up_to_date(self, old game) and not (old game).has_finished() { not result }
   claim if result { is_as_saved(self, game) } else { identical(game, old game) }
 
-  at = @find(game) else return false
+  at = @find(game.id) else return false
   entry = @entries[at]
   if not entry.is_ahead_of(game) { return false }
   game.restore(entry.guesses, entry.has_looked, entry.is_replay)
@@ -198,17 +184,17 @@ pub fn Diary.catch_up(self, edit game: Game) -> ignorable Bool {
 }
 
 // The game as it was left, or a new one.
-pub fn Diary.resume(self, seed: Seed, pace: Pace, mode: Mode = :game) -> Game {
-  claim is_same_deal(result, Game(seed, pace, mode: mode)) and is_as_saved(self, result)
+pub fn Diary.resume(self, id: GameId) -> Game {
+  claim is_same_deal(result, Game(id)) and is_as_saved(self, result)
 
-  var game = Game(seed, pace, mode: mode)
+  var game = Game(id)
   @catch_up(edit game)
   game
 }
 
 // Makes a move in a tab's game and saves it, though other tabs may have been playing the same game.
 pub fn Diary.play(edit self, shown: Game, move: Move) -> Game {
-  spec before = saved(old self, shown.seed, shown.pace, shown.mode)
+  spec before = saved(old self, shown.id)
   spec is_allowed = is_up_to_date(old self, shown) and suits(shown, move)
   claim is_same_deal(result, shown) and is_up_to_date(self, result)
 
@@ -231,20 +217,20 @@ pub fn Diary.play(edit self, shown: Game, move: Move) -> Game {
   claim if is_over(before) { identical(self, old self) and result.has_finished() }
 
   // The guess that finishes a climb counts toward its pace's best, unless the climb is a replay.
-  claim if is_allowed and move is :guess(_) and result.mode == :climb and not result.is_replay {
+  claim if is_allowed and move is :guess(_) and result.id.mode == :climb and not result.is_replay {
     if result.final_score() is some(score) {
-      @bests.get(shown.pace) is some(best) and best >= score
+      @bests.get(shown.id.pace) is some(best) and best >= score
     }
   }
 
   // Whatever has been cleared, a look or a guess brings an offer to carry on, or a game's score.
   claim if is_allowed and move is :look | :guess(_) {
     if result.final_score() is some(points) {
-      if result.mode == :game {
-        @scores(shown.pace).first() == Score { points, is_replay: result.is_replay }
+      if result.id.mode == :game {
+        @scores(shown.id.pace).first() == Score { points, is_replay: result.is_replay }
       }
     } else {
-      @unfinished() == saved(self, shown.seed, shown.pace, shown.mode)
+      @unfinished() == saved(self, shown.id)
     }
   }
 
@@ -255,14 +241,12 @@ pub fn Diary.play(edit self, shown: Game, move: Move) -> Game {
   claim if is_allowed and looks_used(before) <= shown.index + 1 { leads_to(shown, move, result) }
 
   // No question gets a second timed look or a second guess, whatever the tab was showing.
-  claim if result.phase == :looking and shown.pace != :study and not identical(result, shown) {
-    looks_used(before) <= result.index < looks_used(saved(self, shown.seed, shown.pace, shown.mode))
+  claim if result.phase == :looking and shown.id.pace != :study and not identical(result, shown) {
+    looks_used(before) <= result.index < looks_used(saved(self, shown.id))
   }
 
   claim if result.phase == :dyeing and not identical(result, shown) {
-    before.guesses.size
-      <= result.index
-      < saved(self, shown.seed, shown.pace, shown.mode).guesses.size
+    before.guesses.size <= result.index < saved(self, shown.id).guesses.size
   }
 
   var game = shown
@@ -277,14 +261,14 @@ pub fn Diary.play(edit self, shown: Game, move: Move) -> Game {
 
   // This comes before the save, which may push the other game out of the diary.
   is_spoiled = move is :guess(_) and @entries.any(entry => entry.gives_away(shown))
-  if is_spoiled or (@find(game) is some(at) and @entries[at].is_replay) { game.mark_as_replay() }
+  if is_spoiled or (@find(game.id) is some(at) and @entries[at].is_replay) { game.mark_as_replay() }
   @record(game)
   game
 }
 
 spec fn is_latest(diary: Diary, game: Game) -> Bool {
-  entry = saved(diary, game.seed, game.pace, game.mode)
-  position(diary, game.seed, game.pace, game.mode) == 0
+  entry = saved(diary, game.id)
+  position(diary, game.id) == 0
     and entry.guesses == game.guesses
     and looks_used(entry) == game.index + 1
     and entry.final_score == game.final_score()
@@ -292,44 +276,41 @@ spec fn is_latest(diary: Diary, game: Game) -> Bool {
 }
 
 fn Diary.record(edit self, game: Game) {
-  proved require game.guesses.starts_with(saved(self, game.seed, game.pace, game.mode).guesses)
-  proved require game.phase != :ready
-    and looks_used(saved(self, game.seed, game.pace, game.mode)) <= game.index + 1
-  proved require not is_over(saved(self, game.seed, game.pace, game.mode))
-  proved require game.is_replay or not saved(self, game.seed, game.pace, game.mode).is_replay
+  proved require game.guesses.starts_with(saved(self, game.id).guesses)
+  proved require game.phase != :ready and looks_used(saved(self, game.id)) <= game.index + 1
+  proved require not is_over(saved(self, game.id))
+  proved require game.is_replay or not saved(self, game.id).is_replay
   claim is_latest(self, game) and not @cleared.has(@entries[0])
 
   entry = Entry {
-    seed: game.seed,
-    pace: game.pace,
+    seed: game.id.seed,
+    pace: game.id.pace,
     guesses: game.guesses,
     has_looked: game.has_looked(),
     final_score: game.final_score(),
     is_replay: game.is_replay,
-    mode: game.mode,
+    mode: game.id.mode,
   }
 
-  if @find(game) is some(at) { @entries.remove(at) }
+  if @find(game.id) is some(at) { @entries.remove(at) }
   @entries.insert(0, entry)
   @entries.truncate(most_entries)
 
   // A game that was cleared and then forgotten may be played again in just the same way.
-  @cleared.retain(other => not other.is_of(game))
-  if game.mode == :climb and not game.is_replay and game.final_score() is some(score) {
-    @bests[game.pace] = max(score, @bests.get(game.pace) else score)
+  @cleared.retain(other => other.id() != game.id)
+  if game.id.mode == :climb and not game.is_replay and game.final_score() is some(score) {
+    @bests[game.id.pace] = max(score, @bests.get(game.id.pace) else score)
   }
 }
 
 // Only the prover uses this. Nobody can look at a knot at one pace, and then guess at it or an
 // earlier one at another, and have that pass for a first try.
 pub fn peek_and_guess(edit diary: Diary, peeking: Game, scoring: Game, answer: Answer) -> Game {
-  proved require peeking.seed == scoring.seed and peeking.mode == scoring.mode
-  proved require peeking.pace != scoring.pace
+  proved require peeking.id.seed == scoring.id.seed and peeking.id.mode == scoring.id.mode
+  proved require peeking.id.pace != scoring.id.pace
   proved require peeking.phase == :ready and is_up_to_date(diary, peeking)
   proved require scoring.index / 2 <= peeking.index / 2 and scoring.phase != :dyeing
-  claim if result.phase == :dyeing {
-    result.is_replay and saved(diary, scoring.seed, scoring.pace, scoring.mode).is_replay
-  }
+  claim if result.phase == :dyeing { result.is_replay and saved(diary, scoring.id).is_replay }
 
   _ = diary.play(peeking, :look)
   diary.play(scoring, :guess(answer))

@@ -1,5 +1,5 @@
 import random
-import ./samples { pick_answer }
+import ./samples { climb_id, game_id, pick_answer }
 import ./words
 
 type Tab = Int where 0 <= it < 3
@@ -23,7 +23,7 @@ test "however three tabs take turns, each question gets one look and one guess" 
 ) {
   set_time_limit(120s)
   var diary = Diary {}
-  fresh = diary.resume(5, :glance)
+  fresh = diary.resume(game_id(5, :glance))
   var tabs = List.filled(3, fresh), looks = List<Int>(), guesses = List<Answer>()
   for (tab, actions) in turns {
     for action in actions {
@@ -64,14 +64,14 @@ test "however three tabs take turns, each question gets one look and one guess" 
 
 test "a guess from a tab that's behind isn't given to a later question" {
   var diary = Diary {}
-  var ahead = diary.play(diary.resume(5, :glance), :look)
-  behind = diary.resume(5, :glance)
+  var ahead = diary.play(diary.resume(game_id(5, :glance)), :look)
+  behind = diary.resume(game_id(5, :glance))
   for _ in 0..16 { ahead = diary.play(ahead, offered(ahead, 0)) }
 
   expect ahead.index == 4 and ahead.phase == :looking
   caught_up = diary.play(behind, :guess(:ribbons(2)))
   expect caught_up.guesses == ahead.guesses and caught_up.phase == :covered
-  expect diary.resume(5, :glance).guesses == ahead.guesses
+  expect diary.resume(game_id(5, :glance)).guesses == ahead.guesses
 }
 
 // The first three games are one seed at each pace, and the fourth is another seed.
@@ -94,7 +94,7 @@ test "a game is marked just if it took a guess about a knot that another pace ha
 ) {
   set_time_limit(5m)
   var diary = Diary {}
-  unplayed = List.filled_by(4, place => diary.resume(5 + place / 3, Pace.all[place % 3]))
+  unplayed = List.filled_by(4, place => diary.resume(game_id(5 + place / 3, Pace.all[place % 3])))
   var tabs = unplayed.map(game => [game, game])
   var knots_shown = List.filled(4, Set<Int>()), is_replay = List.filled(4, false)
   for sitting in sittings {
@@ -116,7 +116,7 @@ test "a game is marked just if it took a guess about a knot that another pace ha
       }
       :reload(place) => tabs[place][0] = reopened(diary, unplayed[place])
       :forget(place) => {
-        diary = Diary { entries: diary.entries.filter(entry => not entry.is_of(unplayed[place])) }
+        diary = Diary { entries: diary.entries.filter(entry => entry.id() != unplayed[place].id) }
         tabs[place] = [unplayed[place], unplayed[place]]
         knots_shown[place] = Set()
         is_replay[place] = false
@@ -135,9 +135,9 @@ fn begun(seed: Seed, guesses: [Answer]) -> Entry {
 
 test "the hundred and first game pushes out the one that was played longest ago" {
   var diary = Diary { entries: List.filled_by(100, seed => begun(seed, [])) }
-  _ = diary.play(diary.resume(99, :gaze), :guess(:ribbons(1)))
+  _ = diary.play(diary.resume(game_id(99, :gaze)), :guess(:ribbons(1)))
   expect diary.entries.map(entry => Int(entry.seed)) == [99] + List.filled_by(99, seed => seed)
-  _ = diary.play(diary.resume(100, :gaze), :look)
+  _ = diary.play(diary.resume(game_id(100, :gaze)), :look)
   expect diary.entries.map(entry => Int(entry.seed)) == [100, 99] + List.filled_by(98, seed => seed)
 }
 
@@ -149,46 +149,48 @@ fn nearly_forgotten() -> Diary {
 
 test "a game that the look pushes out of the diary makes no replay" {
   var diary = nearly_forgotten()
-  game = diary.play(diary.resume(5, :gaze), :look)
+  game = diary.play(diary.resume(game_id(5, :gaze)), :look)
   expect not diary.play(game, offered(game, 0)).is_replay
 }
 
 test "a game that the guess itself pushes out of the diary still makes a replay" {
   var earlier = Diary {}, diary = nearly_forgotten()
-  game = earlier.play(earlier.resume(5, :gaze), :look)
+  game = earlier.play(earlier.resume(game_id(5, :gaze)), :look)
   _ = diary.play(game, offered(game, 0))
-  expect diary.entries.all(entry => entry.pace == :gaze) and diary.resume(5, :gaze).is_replay
+  expect diary.entries.all(entry => entry.pace == :gaze)
+    and diary.resume(game_id(5, :gaze)).is_replay
 }
 
 test "a replay that's been forgotten is saved as one again by a tab that still has it" {
   var earlier = Diary { entries: [begun(5, [])] }, diary = Diary {}
-  var game = earlier.resume(5, :glance)
+  var game = earlier.resume(game_id(5, :glance))
   for _ in 0..4 { game = earlier.play(game, offered(game, 0)) }
 
   _ = diary.play(game, :look)
-  expect diary.resume(5, :glance).is_replay
+  expect diary.resume(game_id(5, :glance)).is_replay
 }
 
 test "a tab that missed a game's mark doesn't save over it" {
   var earlier = Diary {}
-  var game = earlier.resume(5, :gaze)
+  var game = earlier.resume(game_id(5, :gaze))
   for _ in 0..4 { game = earlier.play(game, offered(game, 0)) }
 
   var diary = Diary { entries: [Entry { ..earlier.entries[0], is_replay: true }] }
-  expect diary.play(game, :look).is_replay and diary.resume(5, :gaze).is_replay
+  expect diary.play(game, :look).is_replay and diary.resume(game_id(5, :gaze)).is_replay
 }
 
 test "saved guesses that don't fit their questions are wrong, and spare ones are ignored" {
-  misfit = Diary { entries: [begun(20270301, [:join, :split])] }.resume(20270301, :gaze)
+  misfit = Diary { entries: [begun(20270301, [:join, :split])] }.resume(game_id(20270301, :gaze))
   expect misfit.marks() == [false, true] and misfit.index == 2
-  surplus =
-    Diary { entries: [begun(20270301, List.filled(20, Answer.split))] }.resume(20270301, :gaze)
+  surplus = Diary { entries: [begun(20270301, List.filled(20, Answer.split))] }.resume(
+    game_id(20270301, :gaze)
+  )
   expect surplus.phase == :over and surplus.score() == 4
 }
 
 // Looks, guesses and moves on, for each R or W.
 fn climb(edit diary: Diary, seed: Seed, pace: Pace, guesses: Str) -> ignorable Game {
-  var game = diary.resume(seed, pace, mode: :climb)
+  var game = diary.resume(climb_id(seed, pace))
   for letter in guesses.bytes {
     guess = pick_answer(game.puzzles[game.index], letter == 'R')
     for move in [Move.look, Move.guess(guess), Move.judge, Move.next] {
@@ -229,9 +231,9 @@ test "a game and a climb with the same number keep apart, and make no replay of 
   set_time_limit(120s)
   var diary = Diary { entries: [begun(5, [:ribbons(1)])] }
   pace = each(Pace.gaze, Pace.study)
-  expect diary.resume(5, pace, mode: :climb).guesses.is_empty()
+  expect diary.resume(climb_id(5, pace)).guesses.is_empty()
   expect not climb(edit diary, 5, pace, "RRRRR").is_replay
-  var game = diary.resume(5, :gaze)
+  var game = diary.resume(game_id(5, :gaze))
   expect game.guesses == [Answer.ribbons(1)]
   for _ in 0..8 { game = diary.play(game, offered(game, 0)) }
 
@@ -253,7 +255,7 @@ fn model_lives(marks: [Bool]) -> Int {
 test "however three tabs share a climb, its lives, its end and the best follow from its guesses" {
   set_time_limit(5m)
   var diary = Diary {}
-  fresh = diary.resume(5, :glance, mode: :climb)
+  fresh = diary.resume(climb_id(5, :glance))
   for run in 0..30 {
     diary = Diary {}
     var rng = random.new(run), tabs = List.filled(3, fresh), marks = List<Bool>(), tab = 0
@@ -286,7 +288,7 @@ test "however three tabs share a climb, its lives, its end and the best follow f
 }
 
 fn finish(edit diary: Diary, seed: Seed, pace: Pace) -> ignorable Game {
-  var game = diary.resume(seed, pace)
+  var game = diary.resume(game_id(seed, pace))
   while game.phase != :over { game = diary.play(game, offered(game, 0)) }
 
   game
@@ -297,10 +299,10 @@ fn points(diary: Diary, pace: Pace) -> List<Int> { diary.scores(pace).map(score 
 test "a cleared game that's been forgotten counts as new, even if it's played just as before" {
   var diary = Diary {}
   score = finish(edit diary, 5, :gaze).score()
-  _ = diary.play(diary.resume(6, :gaze), :look)
+  _ = diary.play(diary.resume(game_id(6, :gaze)), :look)
   diary.clear()
   diary = Diary { ..diary, entries: [] }
-  _ = diary.play(diary.resume(6, :gaze), :look)
+  _ = diary.play(diary.resume(game_id(6, :gaze)), :look)
   expect diary.unfinished()?.seed == 6
   finish(edit diary, 5, :gaze)
   expect points(diary, :gaze) == [score]
@@ -316,7 +318,7 @@ test "the first screen has just what's been played since it was cleared, and pla
 ) {
   set_time_limit(5m)
   var diary = Diary {}, uncleared = Diary {}
-  unplayed = List.filled_by(4, place => diary.resume(5 + place / 3, Pace.all[place % 3]))
+  unplayed = List.filled_by(4, place => diary.resume(game_id(5 + place / 3, Pace.all[place % 3])))
   var tabs = unplayed.map(game => [game, game]), listed = List<(Int, Int)>()
   var offer: Int? = none
   for visit in visits {
@@ -337,7 +339,7 @@ test "the first screen has just what's been played since it was cleared, and pla
         offer = none
       }
       // Only an older game is ever pushed out, so the latest stays.
-      :forget(place) => if diary.find(unplayed[place]) is some(at) and at > 0 {
+      :forget(place) => if diary.find(unplayed[place].id) is some(at) and at > 0 {
         diary.entries.remove(at)
         uncleared.entries.remove(at)
         listed.retain(((other, _)) => other != place)
@@ -345,11 +347,10 @@ test "the first screen has just what's been played since it was cleared, and pla
     }
 
     expect diary.entries == uncleared.entries
-    expect diary.unfinished().map(entry => (entry.seed, entry.pace))
-      == offer.map(place => (unplayed[place].seed, unplayed[place].pace))
+    expect diary.unfinished().map(entry => entry.id()) == offer.map(place => unplayed[place].id)
     for pace in Pace.all {
       expect points(diary, pace)
-        == listed.filter(((place, _)) => unplayed[place].pace == pace).map(it => it.1)
+        == listed.filter(((place, _)) => unplayed[place].id.pace == pace).map(it => it.1)
     }
   }
 }

@@ -3,9 +3,14 @@ import json
 import random
 import test_tabs { BrowserTab, css, open_blank_tab }
 import ./diary { Entry }
-import ./player { answer, clear_history, climb, expect_nothing_at_any_pace, expect_perfect, lately, open, pace_buttons, play_right, progress, replay_sentence, times_up }
+import ./player {
+  answer, clear_history, climb, expect_nothing_at_any_pace, expect_perfect, lately, open,
+  pace_buttons, play_right, progress, replay_sentence, times_up,
+}
 import ./puzzle { Answer }
-import ./saves { list_text, open_with, perfect, perfect_before_climbs, perfect_before_marks, store_games }
+import ./saves {
+  list_text, open_with, perfect, perfect_before_climbs, perfect_before_marks, store_games,
+}
 import ./saving { Games }
 
 with test_tabs
@@ -135,7 +140,7 @@ fn stored_games(tab: BrowserTab) -> List<Entry> {
 
 // A page from before replays were marked writes all the games back without their marks.
 fn save_unmarked(tab: BrowserTab, latest: Entry, is_heard: Bool = true) {
-  others = stored_games(tab).filter(it => (it.seed, it.pace) != (latest.seed, latest.pace))
+  others = stored_games(tab).filter(it => it.id() != latest.id())
   entries = ([latest] + others).map(it => Entry { ..it, is_replay: false })
   text = json.encode(Games { entries }).replace(`,"is_replay":false,"mode":"game"`, "")
   tab.store(:local, "ribbons-diary", text, is_heard: is_heard)

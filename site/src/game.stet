@@ -19,33 +19,34 @@ pub Pace is Json
 pub type Mode = game | climb
 pub Mode is Json
 
+// Says which game or climb this is. The same knots at another pace are another game.
+pub data GameId { seed: Seed, pace: Pace, mode: Mode }
+
 pub type Phase = ready | looking | covered | dyeing | judged | over
 pub type Move = look | cover | guess(Answer) | judge | next
 
 // `index` is the question that's up, and stays on the last one asked when the game is over. A
 // replay has taken a guess about a knot that had been shown at another pace.
 pub type Game {
-  pub readonly seed: Seed,
-  pub readonly pace: Pace,
-  pub readonly mode: Mode,
+  pub readonly id: GameId,
   pub readonly puzzles: List<Puzzle>,
   pub readonly index: Int = 0,
   pub readonly phase: Phase = :ready,
   pub readonly guesses: List<Answer> = [],
   pub readonly is_replay: Bool = false,
 }
-  claim identical(@puzzles, dealt(@seed, @mode))
-  claim if @mode == :climb { is_whole_climb(@puzzles) } else { is_whole_game(@puzzles) }
+  claim identical(@puzzles, dealt(@id.seed, @id.mode))
+  claim if @id.mode == :climb { is_whole_climb(@puzzles) } else { is_whole_game(@puzzles) }
   claim 0 <= @index < @puzzles.size
   // Each question gets one guess, and neither dye nor verdict comes before it.
   claim @guesses.size == (if @phase is :dyeing | :judged | :over { @index + 1 } else { @index })
-  claim if @phase == :over { is_finished(@mode, @puzzles, @guesses) }
+  claim if @phase == :over { is_finished(@id.mode, @puzzles, @guesses) }
   // No question comes up after the guess that finishes a game.
-  claim every size in 0..=@index { not is_finished(@mode, @puzzles, @guesses[..size]) }
+  claim every size in 0..=@index { not is_finished(@id.mode, @puzzles, @guesses[..size]) }
   claim every method { is_same_deal(self, old self) }
 
 pub spec fn is_same_deal(a: Game, b: Game) -> Bool {
-  a.seed == b.seed and a.pace == b.pace and a.mode == b.mode and identical(a.puzzles, b.puzzles)
+  a.id == b.id and identical(a.puzzles, b.puzzles)
 }
 
 pub spec fn dealt(seed: Seed, mode: Mode) -> [Puzzle] {
@@ -58,11 +59,11 @@ pub spec fn is_finished(mode: Mode, puzzles: [Puzzle], guesses: [Answer]) -> Boo
     or (mode == :climb and lives_after(true_marks(puzzles, guesses)) == 0)
 }
 
-pub fn Game.new(seed: Seed, pace: Pace, mode: Mode = :game) -> Game {
-  claim result.seed == seed and result.pace == pace and result.mode == mode
+pub fn Game.new(id: GameId) -> Game {
+  claim result.id == id
   claim result.index == 0 and result.phase == :ready and not result.is_replay
 
-  Game { seed, pace, mode, puzzles: if mode == :climb { deal_climb(seed) } else { deal(seed) } }
+  Game { id, puzzles: if id.mode == :climb { deal_climb(id.seed) } else { deal(id.seed) } }
 }
 
 pub spec fn suits(game: Game, move: Move) -> Bool {
@@ -87,7 +88,7 @@ pub spec fn leads_to(before: Game, move: Move, after: Game) -> Bool {
     :look => after.phase == :looking
     :cover => after.phase == :covered
     :judge => after.phase == :judged
-    _ if is_finished(before.mode, before.puzzles, before.guesses) => after.phase == :over
+    _ if is_finished(before.id.mode, before.puzzles, before.guesses) => after.phase == :over
     else => after.phase == :ready
   }
 }
@@ -121,7 +122,7 @@ pub fn Game.play(edit self, move: Move) {
 pub fn Game.has_looked(self) -> Bool { @phase is :looking | :covered }
 
 // Whether the last guess has been made, though its dye and its verdict may be still to come.
-pub fn Game.has_finished(self) -> Bool { would_finish(@mode, @puzzles, @guesses) }
+pub fn Game.has_finished(self) -> Bool { would_finish(@id.mode, @puzzles, @guesses) }
 
 fn would_finish(mode: Mode, puzzles: [Puzzle], guesses: [Answer]) -> Bool {
   proved require every puzzle in puzzles { is_fair(puzzle) }
@@ -135,17 +136,17 @@ pub fn Game.mark_as_replay(edit self) { @is_replay = true }
 // Puts the game where it was left elsewhere. A timed look that was started counts as used up.
 pub fn Game.restore(edit self, guesses: [Answer], has_looked: Bool, is_replay: Bool) {
   var size = 0
-  while size < guesses.size and not would_finish(@mode, @puzzles, guesses[..size]) {
-    invariant every fewer in 0..size { not is_finished(@mode, @puzzles, guesses[..fewer]) }
+  while size < guesses.size and not would_finish(@id.mode, @puzzles, guesses[..size]) {
+    invariant every fewer in 0..size { not is_finished(@id.mode, @puzzles, guesses[..fewer]) }
 
     size += 1
   }
 
-  is_over = would_finish(@mode, @puzzles, guesses[..size])
+  is_over = would_finish(@id.mode, @puzzles, guesses[..size])
   @is_replay = is_replay
   @guesses = guesses[..size]
   @index = if is_over { size - 1 } else { size }
-  @phase = restored_phase(is_over, has_looked, @pace)
+  @phase = restored_phase(is_over, has_looked, @id.pace)
 }
 
 table restored_phase(is_over: Bool, has_looked: Bool, pace: Pace) -> Phase {
@@ -186,14 +187,14 @@ pub fn Game.score(self) -> Int {
 
 // Like the score, these change with the verdict.
 pub fn Game.lives_left(self) -> Int? {
-  claim result == (if @mode == :climb { some(lives_after(verdicts(self))) } else { none })
+  claim result == (if @id.mode == :climb { some(lives_after(verdicts(self))) } else { none })
 
-  if @mode == :climb { lives.left(@marks()) } else { none }
+  if @id.mode == :climb { lives.left(@marks()) } else { none }
 }
 
 // This is known as soon as the last guess is made, even if the player leaves during its dye.
 pub fn Game.final_score(self) -> Int? {
-  claim (result is not none) == is_finished(@mode, @puzzles, @guesses)
+  claim (result is not none) == is_finished(@id.mode, @puzzles, @guesses)
   claim if result is some(score) {
     score == true_marks(@puzzles, @guesses).count(is_right => is_right)
   }
@@ -205,11 +206,11 @@ pub fn Game.final_score(self) -> Int? {
 // How long the knot is shown for, which is longer for a larger one. In a climb, a shape's first
 // knot gets a second more and its third a second less.
 pub fn Game.look_seconds(self) -> Int? {
-  claim (result is none) == (@pace == :study)
+  claim (result is none) == (@id.pace == :study)
 
-  extra = if @mode == :climb { 1 - @index % lives.questions_per_shape / 2 } else { 0 }
+  extra = if @id.mode == :climb { 1 - @index % lives.questions_per_shape / 2 } else { 0 }
   seconds = 3 + @puzzles[@index].knot.weave.tiles.size / 10 + extra
-  match @pace {
+  match @id.pace {
     :glance => seconds
     :gaze => 2 * seconds
     :study => none
@@ -217,11 +218,11 @@ pub fn Game.look_seconds(self) -> Int? {
 }
 
 // Only the prover uses this. Every game and climb can be played to its end, and won.
-pub fn can_be_won(seed: Seed, pace: Pace, mode: Mode) -> Bool {
+pub fn can_be_won(id: GameId) -> Bool {
   claim result
 
-  var game = Game(seed, pace, mode: mode)
-  size = if mode == :climb { 42 } else { 12 }
+  var game = Game(id)
+  size = if id.mode == :climb { 42 } else { 12 }
   for index in 0..size {
     invariant game.guesses.size == index
     invariant game.phase == (if index == size { Phase.over } else { Phase.ready })

@@ -1,11 +1,11 @@
-import ./samples { pick_answer }
+import ./samples { climb_id, game_id, pick_answer }
 
 fn answer(edit game: Game, guess: Answer) {
   for move in [Move.look, Move.guess(guess), Move.judge, Move.next] { game.play(move) }
 }
 
 test "a guess counts once, and only after the dye has run" {
-  var game = Game(1, :gaze)
+  var game = Game(game_id(1, :gaze))
   truth = game.puzzles[0].truth()
   game.play(:guess(truth))
   expect game.phase == :ready
@@ -21,7 +21,7 @@ test "a guess counts once, and only after the dye has run" {
 
 test "a game ends after twelve questions, with looks as long as its pace says" {
   pace = each(Pace.glance, Pace.gaze)
-  var game = Game(1, pace), looks = List<Int>()
+  var game = Game(game_id(1, pace)), looks = List<Int>()
   for index in 0..12 {
     looks.push(game.look_seconds() else 0)
     answer(edit game, pick_answer(game.puzzles[index], index < 5))
@@ -34,7 +34,7 @@ test "a game ends after twelve questions, with looks as long as its pace says" {
 test "a climb has the same knots at each pace, and its looks shorten on each shape" {
   set_time_limit(120s)
   (pace, factor) = each((Pace.glance, 1), (Pace.gaze, 2), (Pace.study, 0))
-  var game = Game(77, pace, mode: :climb)
+  var game = Game(climb_id(77, pace))
   expect game.puzzles == deal_climb(77)
   for middle in [4, 4, 6, 7, 8, 10, 11] {
     for seconds in [middle + 1, middle + 1, middle, middle, middle - 1, middle - 1] {
@@ -47,7 +47,7 @@ test "a climb has the same knots at each pace, and its looks shorten on each sha
 }
 
 test "the guess that loses the last life finishes a climb, but still gets its dye and verdict" {
-  var game = Game(77, :gaze, mode: :climb)
+  var game = Game(climb_id(77, :gaze))
   for is_right in [true, false, true, false] {
     answer(edit game, pick_answer(game.puzzles[game.index], is_right))
   }
@@ -63,7 +63,7 @@ test "the guess that loses the last life finishes a climb, but still gets its dy
 }
 
 test "a climb that's restored ignores any guesses after its last life" {
-  var game = Game(77, :gaze, mode: :climb)
+  var game = Game(climb_id(77, :gaze))
   game.restore(
     List.filled(3, Answer.ribbons(0)) + game.puzzles[3..].map(it => it.truth()),
     true,

@@ -27,7 +27,7 @@ table onward(phase: Phase) -> Move? {
 }
 
 pub fn press(event: KeyEvent) {
-  if addresses.screen is not :game(_, _, _) { return }
+  if addresses.screen is not :game(_) { return }
   game = session.current else return
 
   // A held Enter would otherwise run through the verdict and start the next look.

@@ -14,7 +14,7 @@ pub view Play(game: Game) {
 
   <section class="play">
     <Progress game={game}/>
-    <Stage game={game} key={(game.seed, game.pace, game.mode, game.index)}/>
+    <Stage game={game} key={(game.id, game.index)}/>
     <div class="prompt">
       if @puzzle.question is :change(junction, before) and not session.is_paused {
         <div class="close-ups">
@@ -32,10 +32,10 @@ view Progress(game: Game) {
   marks = game.marks()
 
   // A climb has pips for just the shape that it's on, whose questions can win a life back.
-  pips = if game.mode == :climb { questions_per_shape } else { game.puzzles.size }
+  pips = if game.id.mode == :climb { questions_per_shape } else { game.puzzles.size }
   first = game.index / pips * pips
 
-  <header class.climb={game.mode == :climb}>
+  <header class.climb={game.id.mode == :climb}>
     <p class="round">"Knot {game.index / 2 + 1} of {game.puzzles.size / 2}"</p>
     <div class="pips" aria-hidden="true">
       for index in first..first + pips {
@@ -66,7 +66,7 @@ view Caption(game: Game, puzzle: Puzzle) {
       if guess is some(given) { "You said “{words.label(given)}”. " }
       match game.phase {
         :ready => "{words.briefing(puzzle, game.look_seconds())}"
-        :looking if game.pace == :study => "Answer whenever you’re ready."
+        :looking if game.id.pace == :study => "Answer whenever you’re ready."
         :looking => "Answer now, or once it’s covered."
         :covered => "Time’s up. What’s your best guess?"
         :dyeing => "Here comes the dye…"

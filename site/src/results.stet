@@ -17,8 +17,8 @@ pub view Results(game: Game) {
     <hgroup tabindex="-1" autofocus>
       <h2>"{game.score()} of {game.puzzles.size}"</h2>
       <p>{words.ending(game)}</p>
-      if game.mode == :climb and session.history.bests.get(game.pace) is some(best) {
-        <p>{words.best_climb(game.pace, best)}</p>
+      if game.id.mode == :climb and session.history.bests.get(game.id.pace) is some(best) {
+        <p>{words.best_climb(game.id.pace, best)}</p>
       }
       if game.is_replay {
         <p>
@@ -27,8 +27,8 @@ pub view Results(game: Game) {
       }
     </hgroup>
     <div class="actions">
-      <button class="primary" on.click={addresses.play_fresh(game.pace, game.mode)}>
-        if game.mode == :climb { "Fresh climb" } else { "Play fresh knots" }
+      <button class="primary" on.click={addresses.play_fresh(game.id.pace, game.id.mode)}>
+        if game.id.mode == :climb { "Fresh climb" } else { "Play fresh knots" }
       </button>
       <ShareButton label="Challenge a friend" message={words.challenge(game)}/>
     </div>

@@ -1,8 +1,13 @@
-// Weaves and answers for tests, and a second way to find ribbons that shares no code with the
-// tracer.
+// Games, answers and weaves for tests, and a second way to find ribbons that shares no code with
+// the tracer.
+import ./game { GameId, Pace, Seed }
 import ./grid { Junction, Line, Segment, Tile }
 import ./puzzle { Answer, Puzzle }
 import ./weave { Joint, Weave }
+
+pub fn game_id(seed: Seed, pace: Pace) -> GameId { GameId { seed, pace, mode: :game } }
+
+pub fn climb_id(seed: Seed, pace: Pace) -> GameId { GameId { seed, pace, mode: :climb } }
 
 // The right answer, or the first of the wrong ones.
 pub fn pick_answer(puzzle: Puzzle, is_right: Bool) -> Answer {

@@ -43,8 +43,7 @@ pub fn join(games: Games, climbs: Climbs, cleared: Cleared) -> Diary {
 
 // No page takes a guess back, so a game with fewer than its copy was forgotten and begun again.
 fn is_copy_of(spare: Entry, entry: Entry) -> Bool {
-  (spare.seed, spare.pace, spare.mode) == (entry.seed, entry.pace, entry.mode)
-    and spare.guesses.size <= entry.guesses.size
+  spare.id() == entry.id() and spare.guesses.size <= entry.guesses.size
 }
 
 fn are_alike(one: Entry, other: Entry) -> Bool {

@@ -1,6 +1,6 @@
 // The game that's being played in this tab, and the diary that all tabs share.
 import storage
-import ./game { Game, Mode, Move, Pace, Seed }
+import ./game { Game, GameId, Move }
 import ./saving { Cleared, Climbs, Games }
 
 live saved_games = storage.slot("ribbons-diary", Games {}, on.outside_change: follow_other_tabs())
@@ -25,11 +25,11 @@ pub var shows_help = false
 
 // The help stops a timed look's clock, so none of the knot may be drawn meanwhile.
 pub live is_paused =
-  @shows_help and @current is some(game) and game.phase == :looking and game.pace != :study
+  @shows_help and @current is some(game) and game.phase == :looking and game.id.pace != :study
 
-pub fn open(seed: Seed, pace: Pace, mode: Mode) {
-  if @current is some(game) and (game.seed, game.pace, game.mode) == (seed, pace, mode) { return }
-  @current = @history.resume(seed, pace, mode: mode)
+pub fn open(id: GameId) {
+  if @current is some(game) and game.id == id { return }
+  @current = @history.resume(id)
 }
 
 pub fn play(move: Move) {

@@ -69,9 +69,7 @@ view Lately(pace: Pace) {
       }
       if offer is some(entry) {
         verb = if entry.mode == :climb { "Carry on climbing" } else { "Carry on" }
-        <a href={addresses.of_game(entry.seed, entry.pace, entry.mode)}>
-          "{verb} from knot {entry.guesses.size / 2 + 1}"
-        </a>
+        <a href={addresses.of_game(entry.id())}>"{verb} from knot {entry.guesses.size / 2 + 1}"</a>
       }
     </p>
     if not scores.is_empty() or offer is not none {

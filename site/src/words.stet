@@ -92,7 +92,7 @@ pub fn challenge(game: Game) -> Text {
     marks.add(if is_right { "◆" } else { "◇" })
   }
 
-  result_words = "{game.score()} of {game.puzzles.size} at {game.pace.title}"
-  title = if game.mode == :climb { "How Many Ribbons climb" } else { "How Many Ribbons" }
+  result_words = "{game.score()} of {game.puzzles.size} at {game.id.pace.title}"
+  title = if game.id.mode == :climb { "How Many Ribbons climb" } else { "How Many Ribbons" }
   "{title}: {result_words}{replay_mark(game.is_replay)}\n{marks}\n"
 }
