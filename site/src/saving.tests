@@ -13,7 +13,7 @@ test "a diary comes back from its three parts as it was, and no climb is among t
   gone: List<(u8, Mode)>,
 ) {
   whole = Diary(played.map(it => entry(it.0, it.1)), bests, gone.map(it => entry(it.0, it.1)))
-  (games, climbs, cleared) = split(whole)
+  Parts { games, climbs, cleared } = split(whole)
   expect games.entries.all(it => it.mode == :game)
   expect join(
     json.decode<Games>(json.encode(games)),
@@ -23,14 +23,14 @@ test "a diary comes back from its three parts as it was, and no climb is among t
 }
 
 test "climbs and bests outlast the loss of the games" {
-  (_, climbs, cleared) = split(
+  parts = split(
     Diary(
       [entry(1, :game), entry(2, :climb), entry(3, :climb)],
       Map.of([Pace.gaze], pace => (pace, 16)),
       [],
     )
   )
-  joined = join(Games {}, climbs, cleared)
+  joined = join(Games {}, parts.climbs, parts.cleared)
   expect joined.entries == [entry(2, :climb), entry(3, :climb)] and joined.bests.get(:gaze) == 16
 }
 

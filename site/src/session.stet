@@ -1,6 +1,7 @@
 // The game that's being played in this tab, and the diary that all tabs share.
 import storage
 import ./game { Game, GameId, Move }
+import ./mending
 import ./saving { Cleared, Climbs, Games }
 
 live saved_games = storage.slot("ribbons-diary", Games {}, on.outside_change: follow_other_tabs())
@@ -13,8 +14,8 @@ live saved_cleared = storage.slot("ribbons-cleared", Cleared {})
 // Nothing that the player did is lost if just this can't be saved.
 live spare_games = storage.slot("ribbons-spare", Games {}, shows_notice: false)
 
-live mended = saving.mend(@saved_games.value, @spare_games.value, @saved_cleared.value)
-pub live history = saving.join(@mended.0, @saved_climbs.value, @mended.1)
+live mended = mending.mend(@saved_games.value, @spare_games.value, @saved_cleared.value)
+pub live history = saving.join(@mended.games, @saved_climbs.value, @mended.cleared)
 
 pub var current: Game? = none
 
@@ -39,10 +40,10 @@ pub fn play(move: Move) {
   var diary = copy @history
   @current = diary.play(game, move)
   if diary == @history { return }
-  (games, climbs, cleared) = saving.split(diary)
-  @saved_cleared.set(cleared)
-  @saved_climbs.set(climbs)
-  @saved_games.set(games)
+  parts = saving.split(diary)
+  @saved_cleared.set(parts.cleared)
+  @saved_climbs.set(parts.climbs)
+  @saved_games.set(parts.games)
 }
 
 pub fn end_look() { play(:cover) }
@@ -54,8 +55,7 @@ pub fn clear_history() {
   read_again()
   var diary = copy @history
   diary.clear()
-  (_, _, cleared) = saving.split(diary)
-  @saved_cleared.set(cleared)
+  @saved_cleared.set(saving.split(diary).cleared)
 }
 
 // This runs as the page loads too, since an older page may have saved marks that have no copy yet.
@@ -67,7 +67,7 @@ task follow_games {
 
 pub fn save_spare() {
   read_again()
-  if @mended.0 != @spare_games.value { @spare_games.set(@mended.0) }
+  if @mended.games != @spare_games.value { @spare_games.set(@mended.games) }
 }
 
 // Another tab may have saved, without this one having heard yet.
