@@ -13,6 +13,7 @@ import ./presses
 import ./results { Results }
 import ./saving
 import ./session
+import ./store
 import ./welcome { Welcome }
 
 const config = site.Config { base: "./" }
@@ -23,14 +24,14 @@ claim never uses Game.mark_as_replay except [Diary.play]
 claim never uses Game.restore except [Diary.catch_up]
 claim never uses Game.new except [Diary.resume]
 claim never uses Diary.new except [saving.join]
-claim never uses Storage.set except [session.play, session.clear_history, session.save_spare]
+claim never uses Storage.set except [session.play, store.clear_history, store.save_spare]
 
 // Nor can one go round the rule for which presses count. The other moves are a timer's.
 claim never uses session.play except [presses.make, session.end_look, session.end_dye]
 
 // The history is cleared only once the player has agreed.
-claim never uses Diary.clear except [session.clear_history]
-claim before session.clear_history() { dialog.confirm returned true }
+claim never uses Diary.clear except [store.clear_history]
+claim before store.clear_history() { dialog.confirm returned true }
 
 view Page() {
   <div class="page" on.keydown={keyboard.press(event)}>
@@ -59,10 +60,10 @@ view Masthead() {
       } else {
         <a href="?loom=">"Loom"</a>
       }
-      <button class="plain" on.click={session.set_shows_help(true)}>"How it works"</button>
+      <button class="plain" on.click={help.open()}>"How it works"</button>
     </nav>
   </header>
-  if session.shows_help { <Help on.close={session.set_shows_help(false)}/> }
+  if help.is_open { <Help/> }
 }
 
 view GameScreen(id: GameId) {

@@ -9,8 +9,14 @@ import ./showing
 import ./weave { Joint, Weave }
 import ./words
 
-pub view Help(on.close) {
-  <Dialog class="help" aria-label="How it works" on.close={on.close()}>
+pub var is_open = false
+
+pub fn open() { @is_open = true }
+
+fn close() { @is_open = false }
+
+pub view Help() {
+  <Dialog class="help" aria-label="How it works" on.close={close()}>
     <h2 tabindex="-1" autofocus>"How it works"</h2>
     <p>
       "Ribbons run diagonally across a hidden grid, over and under by turns, and bounce off the "
@@ -47,7 +53,7 @@ pub view Help(on.close) {
       <kbd>"5"</kbd>
       " choose an answer, counting from the left."
     </p>
-    <footer><button class="primary" on.click={on.close()}>"Got it"</button></footer>
+    <footer><button class="primary" on.click={close()}>"Got it"</button></footer>
   </Dialog>
 }
 

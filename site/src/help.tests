@@ -1,12 +1,12 @@
 import test_tabs { css }
 import ./grid { opposite }
-import ./player { open }
+import ./player
 import ./samples { plait }
 
 with test_tabs
 
 test "the help says that a change can reroute a ribbon, as its third picture does" {
-  tab = open("/")
+  tab = player.open("/")
   tab.click("How it works")
   expect tab.texts(css("dialog b")) == ["1 ribbon", "2 ribbons", "1 ribbon"]
   for phrase in [
@@ -49,7 +49,7 @@ test "for strands of one color or two, the help names just the things that a cha
   knots =
     weave.junctions().flat_map(at => Joint.all.map(joint => Knot(weave.with_joint(at, joint))))
   effects = Set.of(knots.flat_map(knot => effects_of_changes(knot, colors)))
-  tab = open("/")
+  tab = player.open("/")
   tab.click("How it works")
   text = tab.texts(css("dialog p")).join(" ")
   rule = text.split('.').list().first_where(sentence => sentence.contains(condition))

@@ -2,10 +2,10 @@
 import icons { Icon }
 import ./game { Game, Move }
 import ./lives { questions_per_shape }
+import ./look_clock
 import ./markers { CloseUp }
 import ./presses
 import ./puzzle { Puzzle }
-import ./session
 import ./stage { Stage }
 import ./words
 
@@ -16,7 +16,7 @@ pub view Play(game: Game) {
     <Progress game={game}/>
     <Stage game={game} key={(game.id, game.index)}/>
     <div class="prompt">
-      if @puzzle.question is :change(junction, before) and not session.is_paused {
+      if @puzzle.question is :change(junction, before) and not look_clock.is_paused(game) {
         <div class="close-ups">
           <CloseUp knot={before} junction={junction} caption="Before"/>
           <CloseUp knot={@puzzle.knot} junction={junction} caption="After"/>

@@ -5,9 +5,9 @@ import ./dye
 import ./game { Game }
 import ./picture { Picture }
 import ./puzzle { Puzzle }
-import ./session
 import ./sharing { ShareButton }
 import ./showing
+import ./store
 import ./words
 
 pub view Results(game: Game) {
@@ -17,7 +17,7 @@ pub view Results(game: Game) {
     <hgroup tabindex="-1" autofocus>
       <h2>"{game.score()} of {game.puzzles.size}"</h2>
       <p>{words.ending(game)}</p>
-      if game.id.mode == :climb and session.history.bests.get(game.id.pace) is some(best) {
+      if game.id.mode == :climb and store.diary.bests.get(game.id.pace) is some(best) {
         <p>{words.best_climb(game.id.pace, best)}</p>
       }
       if game.is_replay {

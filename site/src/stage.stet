@@ -4,6 +4,7 @@ import ./curves { middle }
 import ./dye
 import ./frames
 import ./game { Game, Phase }
+import ./look_clock
 import ./markers { Breaks, Cloth, Peephole, PeepholeStencil, Pin, Ring }
 import ./picture { Picture }
 import ./presses
@@ -16,7 +17,7 @@ pub view Stage(game: Game) {
   var dyed_ms = 0.0
   var singled_out: Int? = none
   live puzzle = game.puzzles[game.index]
-  live drawn_phase = if session.is_paused { Phase.covered } else { game.phase }
+  live drawn_phase = if look_clock.is_paused(game) { Phase.covered } else { game.phase }
   live is_covered = @drawn_phase is :ready | :covered
   live strands = if @is_covered { [] } else { showing.strands(game.puzzles, game.index) }
   live dyed = if game.phase == :judged {
@@ -52,7 +53,9 @@ pub view Stage(game: Game) {
     </Picture>
   </div>
   <div class="gauge">
-    if game.phase == :looking and game.look_seconds() is some(seconds) { <Fuse seconds={seconds}/> }
+    if game.phase == :looking and game.look_seconds() is some(seconds) {
+      <Fuse game={game} seconds={seconds}/>
+    }
     if game.phase is :dyeing | :judged {
       <Tally strands={@strands} dyed={@dyed} singled_out={edit @singled_out}/>
     }
@@ -87,21 +90,20 @@ view Pointers(puzzle: Puzzle, phase: Phase) {
   }
 }
 
-view Fuse(seconds: Int) {
+view Fuse(game: Game, seconds: Int) {
   var counted_until = Clock.monotonic()
-  live left = max(seconds * 1s - session.looked, 0s)
+  live left = max(seconds * 1s - look_clock.used, 0s)
   live seconds_left = @left.float_seconds()
 
-  // The time that's been used is kept by the session, so leaving the screen wins none of it back.
   fn count_time() {
     now = Clock.monotonic()
-    session.add_looked(min(now - @counted_until, frames.longest_frame))
+    look_clock.add(min(now - @counted_until, frames.longest_frame))
     @counted_until = now
   }
 
   // The clock runs from when the knot is drawn until it goes, even if that's between two frames.
   task burn {
-    run while tab.visible and not session.is_paused
+    run while tab.visible and not look_clock.is_paused(game)
 
     await next_draw()
     @counted_until = Clock.monotonic()

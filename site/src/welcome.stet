@@ -7,8 +7,8 @@ import ./dye { Strand }
 import ./frames
 import ./game { Pace }
 import ./picture { Picture }
-import ./session
 import ./showing
+import ./store
 import ./words
 
 const border_seed = 12
@@ -19,7 +19,7 @@ fn weave_border() -> List<Strand> {
 }
 
 pub view Welcome() {
-  var pace = session.history.entries.first()?.pace else Pace.gaze
+  var pace = store.diary.entries.first()?.pace else Pace.gaze
 
   <section class="welcome">
     <Frontispiece/>
@@ -53,8 +53,8 @@ pub view Welcome() {
 }
 
 view Lately(pace: Pace) {
-  scores = session.history.scores(pace)
-  offer = session.history.unfinished()
+  scores = store.diary.scores(pace)
+  offer = store.diary.unfinished()
 
   // This takes the focus when the button goes.
   <div class="history" tabindex="-1">
@@ -64,7 +64,7 @@ view Lately(pace: Pace) {
           "Your latest scores at {pace.title}: {scores[..min(scores.size, 5)].map(words.score).join(", ")}"
         </span>
       }
-      if session.history.bests.get(pace) is some(best) {
+      if store.diary.bests.get(pace) is some(best) {
         <span>{words.best_climb(pace, best)}</span>
       }
       if offer is some(entry) {
@@ -83,7 +83,7 @@ action ask_to_clear() {
 
   question = "Clear your latest scores and the offer to carry on? Your best climbs stay."
   if await dialog.confirm(question, accept: "Clear", decline: "Cancel", is_destructive: true) {
-    session.clear_history()
+    store.clear_history()
   }
 }
 
