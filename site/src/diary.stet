@@ -8,6 +8,7 @@ import ./diary_rules {
 }
 import ./game { Game, GameId, Mode, Move, Pace, Seed, is_same_deal }
 import ./puzzle { Answer }
+import ./rounds
 
 const most_entries = 100
 
@@ -82,10 +83,10 @@ pub fn Diary.resume(self, id: GameId) -> Game {
 
 // ---- Playing
 
-// Whether this is the same deal at another pace, and has shown the knot that the game is on. Each
-// knot has two questions, and the first one's look shows it.
+// Whether this is the same deal at another pace, and has shown the knot that the game is on. The
+// look for a knot's opening question shows it.
 fn Entry.gives_away(self, game: Game) -> Bool {
-  opening = game.index / 2 * 2
+  opening = rounds.opening(rounds.of_question(game.index))
   @seed == game.id.seed
     and @mode == game.id.mode
     and @pace != game.id.pace

@@ -5,6 +5,7 @@ import ./lives { lives_after }
 import ./puzzle {
   Answer, Puzzle, deal, deal_climb, is_correct, is_fair, is_whole_climb, is_whole_game,
 }
+import ./rounds
 
 pub type Seed = Int where 0 <= it <= 99_999_999
 
@@ -208,7 +209,8 @@ pub fn Game.final_score(self) -> Int? {
 pub fn Game.look_seconds(self) -> Int? {
   claim (result is none) == (@id.pace == :study)
 
-  extra = if @id.mode == :climb { 1 - @index % lives.questions_per_shape / 2 } else { 0 }
+  knots_before = rounds.of_question(@index % lives.questions_per_shape)
+  extra = if @id.mode == :climb { 1 - knots_before } else { 0 }
   seconds = 3 + @puzzles[@index].knot.weave.tiles.size / 10 + extra
   match @id.pace {
     :glance => seconds

@@ -6,6 +6,7 @@ import ./look_clock
 import ./markers { CloseUp }
 import ./presses
 import ./puzzle { Puzzle }
+import ./rounds
 import ./stage { Stage }
 import ./words
 
@@ -36,7 +37,9 @@ view Progress(game: Game) {
   first = game.index / pips * pips
 
   <header class.climb={game.id.mode == :climb}>
-    <p class="round">"Knot {game.index / 2 + 1} of {game.puzzles.size / 2}"</p>
+    <p class="round">
+      "Knot {rounds.of_question(game.index) + 1} of {rounds.count(game.puzzles.size)}"
+    </p>
     <div class="pips" aria-hidden="true">
       for index in first..first + pips {
         <i
@@ -93,7 +96,7 @@ view Controls(game: Game) {
 
 fn next_label(game: Game) -> Text {
   if game.has_finished() { return "See your score" }
-  if game.index % 2 == 0 { "Change one junction" } else { "Next knot" }
+  if rounds.is_opening(game.index) { "Change one junction" } else { "Next knot" }
 }
 
 // The group takes the focus and not a button, so that a stray Enter gives no answer.

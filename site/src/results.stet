@@ -5,13 +5,14 @@ import ./dye
 import ./game { Game }
 import ./picture { Picture }
 import ./puzzle { Puzzle }
+import ./rounds
 import ./sharing { ShareButton }
 import ./showing
 import ./store
 import ./words
 
 pub view Results(game: Game) {
-  live marks = game.marks()
+  live marks_by_round = rounds.group(game.marks())
 
   <section class="results">
     <hgroup tabindex="-1" autofocus>
@@ -33,8 +34,8 @@ pub view Results(game: Game) {
       <ShareButton label="Challenge a friend" message={words.challenge(game)}/>
     </div>
     <ol class="sampler">
-      for index in 0..@marks.size by 2 {
-        <Swatch puzzle={game.puzzles[index]} marks={@marks[index..min(index + 2, @marks.size)]}/>
+      for round, marks in @marks_by_round key round {
+        <Swatch puzzle={game.puzzles[rounds.opening(round)]} marks={marks}/>
       }
     </ol>
     <p class="muted">"Press a knot to take it apart on the loom."</p>

@@ -7,6 +7,7 @@ import ./dye { Strand }
 import ./frames
 import ./game { Pace }
 import ./picture { Picture }
+import ./rounds
 import ./showing
 import ./store
 import ./words
@@ -69,7 +70,9 @@ view Lately(pace: Pace) {
       }
       if offer is some(entry) {
         verb = if entry.mode == :climb { "Carry on climbing" } else { "Carry on" }
-        <a href={addresses.of_game(entry.id())}>"{verb} from knot {entry.guesses.size / 2 + 1}"</a>
+        <a href={addresses.of_game(entry.id())}>
+          "{verb} from knot {rounds.of_question(entry.guesses.size) + 1}"
+        </a>
       }
     </p>
     if not scores.is_empty() or offer is not none {

@@ -2,6 +2,7 @@
 import ./diary { Score }
 import ./game { Game, Pace }
 import ./puzzle { Answer, Puzzle }
+import ./rounds
 
 pub fn question(puzzle: Puzzle) -> Text {
   match puzzle.question {
@@ -88,7 +89,7 @@ pub fn score(scored: Score) -> Text { "{scored.points}{replay_mark(scored.is_rep
 pub fn challenge(game: Game) -> Text {
   var marks = ""
   for index, is_right in game.marks() {
-    if index > 0 and index % 2 == 0 { marks.add(" ") }
+    if index > 0 and rounds.is_opening(index) { marks.add(" ") }
     marks.add(if is_right { "◆" } else { "◇" })
   }
 
