@@ -15,6 +15,7 @@ import ./saving
 import ./session
 import ./store
 import ./welcome { Welcome }
+import ./words
 
 const config = site.Config { base: "./" }
 
@@ -92,6 +93,6 @@ view GameScreen(id: GameId) {
   if session.current is some(game) and game.id == id {
     if game.phase == :over { <Results game={game}/> } else { <Play game={game}/> }
   } else if id.mode == :climb {
-    <p class="weaving" role="status">"Weaving the knots…"</p>
+    <p class="weaving" role="status">{words.weaving}</p>
   }
 }

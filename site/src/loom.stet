@@ -42,7 +42,7 @@ fn put_up_linked(code: Str) {
   if from_code(code) is some(linked) {
     put_up(linked)
   } else {
-    toasts.show("That link is damaged, so this is another knot.", kind: :warning)
+    toasts.show(words.damaged_link, kind: :warning)
   }
 }
 
@@ -86,7 +86,7 @@ pub view Loom(code: Str) {
   <section class="loom">
     <hgroup role="status">
       <h2>{words.ribbons(@work.knot.count())}</h2>
-      <p>{remark(@gained, @work.knot.count())}</p>
+      <p>{words.loom_remark(@gained, @work.knot.count())}</p>
     </hgroup>
     <div class="easel">
       <Picture
@@ -106,15 +106,6 @@ pub view Loom(code: Str) {
     </div>
     <Tools/>
   </section>
-}
-
-table remark(added: Int?, count: Int) -> Str {
-  none    | 1 => "Press any junction to change it. Can you split the ribbon?"
-  none    | _ => "Press any junction to change it. Can you make it all one ribbon?"
-  some(0) | _ => "That rerouted a ribbon, but neither split it nor joined it."
-  some(1) | _ => "That split a ribbon in two."
-  _       | 1 => "That joined the last two. It’s one endless ribbon."
-  _       | _ => "That joined two ribbons."
 }
 
 view Tools() {

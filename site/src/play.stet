@@ -6,7 +6,6 @@ import ./look_clock
 import ./markers { CloseUp }
 import ./presses
 import ./puzzle { Puzzle }
-import ./rounds
 import ./stage { Stage }
 import ./words
 
@@ -37,9 +36,7 @@ view Progress(game: Game) {
   first = game.index / pips * pips
 
   <header class.climb={game.id.mode == :climb}>
-    <p class="round">
-      "Knot {rounds.of_question(game.index) + 1} of {rounds.count(game.puzzles.size)}"
-    </p>
+    <p class="round">{words.which_knot(game)}</p>
     <div class="pips" aria-hidden="true">
       for index in first..first + pips {
         <i
@@ -49,33 +46,21 @@ view Progress(game: Game) {
         ></i>
       }
     </div>
-    if game.lives_left() is some(left) { <p class="lives">{left.with_noun("life", "lives")}</p> }
-    <p class="score">"{game.score()} right"</p>
+    if game.lives_left() is some(left) { <p class="lives">{words.lives(left)}</p> }
+    <p class="score">{words.score_so_far(game)}</p>
   </header>
 }
 
 view Caption(game: Game, puzzle: Puzzle) {
-  guess = game.guesses.get(game.index)
-
   <hgroup role="status">
-    if game.phase == :judged and guess is some(given) {
+    if game.phase == :judged and game.guesses.get(game.index) is some(given) {
       <h2 class={if given == puzzle.truth() { "success" } else { "danger" }}>
         {words.verdict(given, puzzle.truth())}
       </h2>
     } else {
       <h2>{words.question(puzzle)}</h2>
     }
-    <p>
-      if guess is some(given) { "You said “{words.label(given)}”. " }
-      match game.phase {
-        :ready => "{words.briefing(puzzle, game.look_seconds())}"
-        :looking if game.id.pace == :study => "Answer whenever you’re ready."
-        :looking => "Answer now, or once it’s covered."
-        :covered => "Time’s up. What’s your best guess?"
-        :dyeing => "Here comes the dye…"
-        :judged | :over => "{words.explanation(puzzle)}"
-      }
-    </p>
+    <p>{words.commentary(game)}</p>
   </hgroup>
 }
 
@@ -88,15 +73,10 @@ view Controls(game: Game) {
       :looking | :covered => <Choices puzzle={game.puzzles[game.index]}/>
       :dyeing => <MoveButton class="ghost" autofocus move={:judge}>"Skip the dye"</MoveButton>
       :judged | :over => <MoveButton class="primary" autofocus move={:next}>
-        {next_label(game)}<Icon name={icons.arrow_right}/>
+        {words.next_label(game)}<Icon name={icons.arrow_right}/>
       </MoveButton>
     }
   </div>
-}
-
-fn next_label(game: Game) -> Text {
-  if game.has_finished() { return "See your score" }
-  if rounds.is_opening(game.index) { "Change one junction" } else { "Next knot" }
 }
 
 // The group takes the focus and not a button, so that a stray Enter gives no answer.

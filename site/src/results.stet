@@ -16,20 +16,16 @@ pub view Results(game: Game) {
 
   <section class="results">
     <hgroup tabindex="-1" autofocus>
-      <h2>"{game.score()} of {game.puzzles.size}"</h2>
+      <h2>{words.final_score(game)}</h2>
       <p>{words.ending(game)}</p>
       if game.id.mode == :climb and store.diary.bests.get(game.id.pace) is some(best) {
         <p>{words.best_climb(game.id.pace, best)}</p>
       }
-      if game.is_replay {
-        <p>
-          <strong>"A replay: you had already seen some of these knots at another pace."</strong>
-        </p>
-      }
+      if game.is_replay { <p><strong>{words.replay}</strong></p> }
     </hgroup>
     <div class="actions">
       <button class="primary" on.click={addresses.play_fresh(game.id.pace, game.id.mode)}>
-        if game.id.mode == :climb { "Fresh climb" } else { "Play fresh knots" }
+        {words.fresh_label(game.id.mode)}
       </button>
       <ShareButton label="Challenge a friend" message={words.challenge(game)}/>
     </div>
@@ -55,10 +51,10 @@ view Swatch(puzzle: Puzzle, marks: [Bool]) {
         dyed={dye.finished(@strands)}
         aria-hidden="true"
       />
-      <h3>"{puzzle.shape.title}, {words.ribbons(puzzle.knot.count())}"</h3>
+      <h3>{words.knot_title(puzzle)}</h3>
     </a>
     <p>
-      <Mark label={if puzzle.question is :count { "Count" } else { "Pins" }} is_right={marks[0]}/>
+      <Mark label={words.opening_label(puzzle)} is_right={marks[0]}/>
       if marks.get(1) is some(is_right) { <Mark label="Junction" is_right={is_right}/> }
     </p>
   </li>

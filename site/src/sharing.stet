@@ -3,14 +3,15 @@ import browser
 import icons { Icon }
 import router
 import widgets/toasts
+import ./words
 
 action copy_link(message: Text) {
   skip if running
 
   if await Clipboard.write("{message}{window.origin}{router.url}") {
-    toasts.show("Copied. Paste it to a friend.", kind: :success)
+    toasts.show(words.copied, kind: :success)
   } else {
-    toasts.show("This browser wouldn’t copy it. Share the page’s address instead.", kind: :error)
+    toasts.show(words.not_copied, kind: :error)
   }
 }
 

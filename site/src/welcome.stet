@@ -7,7 +7,6 @@ import ./dye { Strand }
 import ./frames
 import ./game { Pace }
 import ./picture { Picture }
-import ./rounds
 import ./showing
 import ./store
 import ./words
@@ -41,12 +40,12 @@ pub view Welcome() {
         <button class="primary" on.click={addresses.play_today(@pace, :game)}>
           "Play today’s knots"
         </button>
-        <button on.click={addresses.play_fresh(@pace, :game)}>"Play fresh knots"</button>
+        <button on.click={addresses.play_fresh(@pace, :game)}>{words.fresh_label(:game)}</button>
       </div>
       <p class="climbing">"Or climb through 21 knots on three lives."</p>
       <div class="actions">
         <button on.click={addresses.play_today(@pace, :climb)}>"Today’s climb"</button>
-        <button on.click={addresses.play_fresh(@pace, :climb)}>"Fresh climb"</button>
+        <button on.click={addresses.play_fresh(@pace, :climb)}>{words.fresh_label(:climb)}</button>
       </div>
       <Lately pace={@pace}/>
     </div>
@@ -60,19 +59,12 @@ view Lately(pace: Pace) {
   // This takes the focus when the button goes.
   <div class="history" tabindex="-1">
     <p class="lately">
-      if not scores.is_empty() {
-        <span>
-          "Your latest scores at {pace.title}: {scores[..min(scores.size, 5)].map(words.score).join(", ")}"
-        </span>
-      }
+      if not scores.is_empty() { <span>{words.latest_scores(pace, scores)}</span> }
       if store.diary.bests.get(pace) is some(best) {
         <span>{words.best_climb(pace, best)}</span>
       }
       if offer is some(entry) {
-        verb = if entry.mode == :climb { "Carry on climbing" } else { "Carry on" }
-        <a href={addresses.of_game(entry.id())}>
-          "{verb} from knot {rounds.of_question(entry.guesses.size) + 1}"
-        </a>
+        <a href={addresses.of_game(entry.id())}>{words.offer(entry)}</a>
       }
     </p>
     if not scores.is_empty() or offer is not none {
@@ -84,7 +76,7 @@ view Lately(pace: Pace) {
 action ask_to_clear() {
   skip if running
 
-  question = "Clear your latest scores and the offer to carry on? Your best climbs stay."
+  question = words.clear_question
   if await dialog.confirm(question, accept: "Clear", decline: "Cancel", is_destructive: true) {
     store.clear_history()
   }
