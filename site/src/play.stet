@@ -52,15 +52,20 @@ view Progress(game: Game) {
 }
 
 view Caption(game: Game, puzzle: Puzzle) {
+  guess = game.guesses.get(game.index)
+
   <hgroup role="status">
-    if game.phase == :judged and game.guesses.get(game.index) is some(given) {
+    if game.phase == :judged and guess is some(given) {
       <h2 class={if given == puzzle.truth() { "success" } else { "danger" }}>
         {words.verdict(given, puzzle.truth())}
       </h2>
     } else {
       <h2>{words.question(puzzle)}</h2>
     }
-    <p>{words.commentary(game)}</p>
+    <p>
+      if guess is some(given) { "{words.your_guess(given)} " }
+      {words.commentary(game)}
+    </p>
   </hgroup>
 }
 

@@ -35,10 +35,12 @@ pub fn question(puzzle: Puzzle) -> Text {
   }
 }
 
+pub fn your_guess(guess: Answer) -> Text { "You said “{label(guess)}”." }
+
 // What's said below the question or its verdict.
 pub fn commentary(game: Game) -> Text {
   puzzle = game.puzzles[game.index]
-  news: Text = match game.phase {
+  match game.phase {
     :ready => briefing(puzzle, game.look_seconds())
     :looking if game.id.pace == :study => "Answer whenever you’re ready."
     :looking => "Answer now, or once it’s covered."
@@ -46,9 +48,6 @@ pub fn commentary(game: Game) -> Text {
     :dyeing => "Here comes the dye…"
     :judged | :over => explanation(puzzle)
   }
-
-  guess = game.guesses.get(game.index) else return news
-  "You said “{label(guess)}”. {news}"
 }
 
 // What's said before the knot is uncovered.
