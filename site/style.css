@@ -35,34 +35,24 @@ dialog { background: var(--paper) }
 
 @keyframes appear { from { opacity: 0 } }
 
-/* An easel fits a picture into whatever room is left, and stands it on end on a phone. */
+/* An easel fits a picture into whatever room is left. --on-end is 0 or 1, and 1 gives the picture a
+   quarter turn, so that its width goes by the easel's height. */
 .easel { position: relative; container-type: size }
 
 .easel > svg {
   position: absolute;
   inset: 50% auto auto 50%;
   translate: -50% -50%;
-  width: 100cqw;
+  rotate: calc(var(--on-end) * 90deg);
+  width: calc((1 - var(--on-end)) * 100cqw + var(--on-end) * 100cqh);
   max-width: none;
-  height: 100cqh;
+  height: calc((1 - var(--on-end)) * 100cqh + var(--on-end) * 100cqw);
 }
 
-/* handles.stet asks the same question, to turn the arrow keys with the knot. */
+:root { --on-end: 0 }
+
+/* A phone stands the picture on end. handles.stet and welcome.css must have this same limit, to turn
+   the arrow keys and the title with it. The question screen has its own, in play.css. */
 @media (orientation: portrait) and (max-width: 40rem) {
-  :not(.play) > .easel > svg { width: 100cqh; height: 100cqw; rotate: 90deg }
-}
-
-/* A question has to be seen whole, so its layout goes by the window and not by the font size. It
-   needs 20 by 25rem, or 35.5 by 20rem with the words beside the knot, and larger text shrinks until
-   that fits. The help can scroll, so it keeps its size. */
-:root:has(.play):not(:has(dialog[open])) { font-size: min(1rem, max(16px, var(--rem-that-fits))) }
-
-:root { --rem-that-fits: min(100vw / 20, 100svh / 25) }
-
-@media (min-aspect-ratio: 3 / 2) and (max-height: 640px) {
-  :root { --rem-that-fits: min(100vw / 35.5, 100svh / 20) }
-}
-
-@media (orientation: portrait) and (max-width: 640px) {
-  .play > .easel > svg { width: 100cqh; height: 100cqw; rotate: 90deg }
+  :root { --on-end: 1 }
 }

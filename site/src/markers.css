@@ -15,7 +15,3 @@
 figure { margin: 0; text-align: center }
 figure svg { display: block; width: 4rem }
 figcaption { margin: 0; font-size: 0.8rem }
-
-@media (orientation: portrait) and (max-width: 640px) {
-  figure svg { width: 2.75rem; rotate: 90deg }
-}

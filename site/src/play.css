@@ -1,5 +1,14 @@
+/* A question has to be seen whole, so its layout goes by the window's pixels and not by the font
+   size. Every limit at which that layout changes is in this file, even for its parts. */
+
+/* The screen needs 20 by 25rem, and larger text shrinks until that fits. The help can scroll, so it
+   keeps its size. */
+:global(:root) { --rem-that-fits: min(100vw / 20, 100svh / 25) }
+:global(:root:has(.play):not(:has(dialog[open]))) { font-size: min(1rem, max(16px, var(--rem-that-fits))) }
+
 /* The knot has to fit in the window together with what's below it, which takes about 16rem. */
 .play {
+  --on-end: 0;
   display: grid;
   grid-template: auto minmax(clamp(8rem, 100dvh - 16rem, 15rem), 1fr) auto auto auto / minmax(0, 1fr);
   gap: 0.6rem;
@@ -32,13 +41,21 @@ h2 { font-size: clamp(1.2rem, 4vw, 1.85rem); font-weight: 500; line-height: 1.2 
 .choices button:hover { background: color-mix(in oklab, var(--gold) 30%, var(--paper)) }
 .controls .numbers button { min-width: min(4rem, 16vw); padding-inline: 0; font-size: 1.6rem }
 
+/* This limit is in rem because it's about how much text fits on a line, and not where things go. */
 @media (max-width: 40rem) {
   .prompt { gap: 0.75rem; min-height: 6.5rem }
   hgroup p { font-size: 0.875rem; line-height: 1.3 }
 }
 
-/* In a short, wide window the words go beside the knot. */
+/* In a narrow window the knot stands on end, and its close-ups turn with it. */
+@media (orientation: portrait) and (max-width: 640px) {
+  .play { --on-end: 1 }
+  .close-ups :global(svg) { width: 2.75rem; rotate: 90deg }
+}
+
+/* In a short, wide window the words go beside the knot, and the screen needs 35.5 by 20rem. */
 @media (min-aspect-ratio: 3 / 2) and (max-height: 640px) {
+  :global(:root) { --rem-that-fits: min(100vw / 35.5, 100svh / 20) }
   .play { grid-template: auto 1fr auto auto / minmax(0, 1fr) 21rem; column-gap: 1.25rem }
   .play > :global(.easel) { grid-row: 1 / -1 }
   .prompt { grid-area: 2 / 2; flex-direction: column; gap: 0.25rem }
@@ -47,4 +64,10 @@ h2 { font-size: clamp(1.2rem, 4vw, 1.85rem); font-weight: 500; line-height: 1.2 
   hgroup p { font-size: 0.9rem; line-height: 1.3 }
   header { gap: 0.5rem }
   .pips { gap: 0.2rem }
+}
+
+/* Chips show their words above 48rem, and then have to fit five in a row below the knot, or two in a
+   row beside it. The second query must match the short, wide window just above. */
+@media (48rem < width < 64rem), (width > 48rem) and (min-aspect-ratio: 3 / 2) and (max-height: 640px) {
+  .play :global(.tally button) { gap: 0.2rem; padding: 0 0.4rem; font-size: 0.8rem }
 }
