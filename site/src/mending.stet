@@ -5,12 +5,11 @@ import ./saving { Cleared, Games }
 
 pub data Mended { games: Games, cleared: Cleared }
 
-// What's cleared is matched by its whole entry, so a cleared game is cleared in its mended form
-// too.
+// A game counts as cleared only if its whole entry is in `cleared`, so its mended form goes in too.
 pub fn mend(games: Games, spare: Games, cleared: Cleared) -> Mended {
   claim result.games.entries == games.entries.map(entry => mend_entry(entry, spare, cleared))
 
-  // A game stays cleared, whether that came before the older page's save or after it.
+  // A game stays cleared, whether that came before the earlier page's save or after it.
   claim every entry in games.entries {
     finished = finished_copies(entry, spare)
     was_cleared = finished.size > 0 and every it in finished { cleared.entries.has(it) }
